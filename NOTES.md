@@ -1,0 +1,14 @@
+# Notes
+
+## Open questions
+- **What is "running out of room"?** It's taken to mean reaching the interner's limit on names or
+  on the bytes in its store. Both can be lowered by the caller. Stet can't recover from a failed
+  allocation, so if the machine's memory runs out before either limit, the program stops.
+
+## Rules that must always hold
+1. Two names get the same symbol exactly when they have the same bytes, even if their hashes collide.
+2. A symbol gives back its original name, however much the table has grown since.
+3. When there's no room for a name I'm told so, and every symbol that I have still works.
+4. A name is never refused while there's room for it, or if it's already there.
+5. Each name is stored once, with no allocation of its own, and growing never rereads the text.
+6. Twenty million tokens of a few hundred thousand names take seconds at most.
