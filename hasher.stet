@@ -1,0 +1,44 @@
+// Hashes names 16 bytes at a time, by multiplying two words and folding the product in half. It
+// isn't cryptographic.
+
+import splitmix
+import ./cell { Cell, is_short }
+
+pub data Hasher { low_key: u64, high_key: u64, multiplier: u64 }
+
+pub fn Hasher.new(seed: u64) -> Hasher {
+  var state = seed
+  low_key = splitmix.next(edit state)
+  high_key = splitmix.next(edit state)
+  Hasher { low_key, high_key, multiplier: splitmix.increment }
+}
+
+pub inline fn Hasher.hash(self, name: [u8]) -> u32 {
+  if is_short(name) { @hash_short(Cell.short(name)) } else { @hash_long(name) }
+}
+
+// Hashes a short name that's already in its cell.
+pub inline fn Hasher.hash_short(self, cell: Cell) -> u32 {
+  @finish(fold(cell.low() ^ @low_key, cell.high() ^ @high_key))
+}
+
+pub inline fn Hasher.hash_long(self, name: [u8]) -> u32 {
+  require name.size >= 16
+
+  // The last block may overlap the one before it, so there's never a partial one.
+  last = name.size - 16
+  var state = @high_key
+  for at in 0..last by 16 { state = @mix_block(state, name, at) }
+  @finish(@mix_block(state, name, last) ^ u64(name.size))
+}
+
+inline fn Hasher.mix_block(self, state: u64, name: [u8], at: Size) -> u64 {
+  require at + 16 <= name.size
+
+  fold(name.load_le64(at) ^ @low_key, name.load_le64(at + 8) ^ state)
+}
+
+// A second round spreads out names that differ only by a counter, which would otherwise cluster.
+fn Hasher.finish(self, state: u64) -> u32 { u32.wrap(fold(state, @multiplier)) }
+
+fn fold(a: u64, b: u64) -> u64 { (a *% b) ^ a.mul_high(b) }
