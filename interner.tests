@@ -1,0 +1,90 @@
+import sim
+
+test "a name gets one symbol, which gives the name back" {
+  var names = Interner()
+  clef = names.intern("\\clef")
+  expect names.intern("\\clef") == clef and names.name(clef).utf8() == "\\clef"
+  expect names.intern("\\Clef") != clef and names.size() == 2
+}
+
+test "find doesn't add a name" {
+  var names = Interner()
+  name = each("", "alto", "\\begin-crescendo-poco-a-poco")
+  expect names.find(name) is none and names.size() == 0
+  symbol = names.intern(name)
+  expect names.find(name) == symbol
+}
+
+test "symbols are 32-bit numbers that count up from 0" {
+  var names = Interner()
+  symbols = ["soprano", "alto", "soprano", "tenor"].map(name => names.intern(name))
+  expect symbols.map(symbol => symbol.number) == [0, 1, 0, 2]
+  expect names.symbol_at(2) == symbols[3]
+  expect names.symbol_at(each(-1, 3, 1 << 32)) is none
+}
+
+test "only names of over 15 bytes go in the store, end to end and once each" {
+  var names = Interner()
+  for name in ["\\begin-crescendo", "\\breathe.gently", "\\begin-diminuendo", "\\begin-crescendo"] {
+    _ = names.intern(name)
+  }
+
+  expect names.store == "\\begin-crescendo\\begin-diminuendo".bytes
+}
+
+// A multiplier of 0 gives every name the same hash.
+fn Interner.make_all_hashes_collide(edit self) { @hasher.multiplier = 0 }
+
+test "names that differ in one byte or in size stay apart when all hashes collide" {
+  var all = List<List<u8>>()
+  filler: u8 = each(0, 'a', 0xff)
+  for size in 0..=33 {
+    all.push(List.filled(size, filler))
+    for changed in 0..size {
+      all.push(List.filled_by(size, at => if at == changed { filler ^ 1 } else { filler }))
+    }
+  }
+
+  var names = Interner()
+  names.make_all_hashes_collide()
+  expect all.all(name => names.hasher.hash(name) == 0)
+  symbols = all.map(name => names.intern(name))
+  expect names.size() == all.size
+  for at, name in all {
+    expect names.intern(name) == symbols[at] and names.name(symbols[at]) == name
+  }
+}
+
+test "a short name isn't mistaken for the place of a long one" {
+  var names = Interner()
+  names.make_all_hashes_collide()
+  long = names.intern("\\begin-crescendo")
+
+  // These are the bytes of that name's cell: a start of 0, a size of 16, and the tag.
+  lookalike: [u8; 16] = [0, 0, 0, 0, 0, 0, 0, 0, 16, 0, 0, 0, 0, 0, 0, 0xff]
+  expect names.intern(lookalike[..each(9, 15, 16)]) != long
+}
+
+fn voice_name(number: Int) -> Text {
+  if number % 2 == 0 { "voice{number}" } else { "second-violin-desk-{number}" }
+}
+
+test "symbols keep their names as the table grows" {
+  var names = Interner(seed: each(0, 7))
+  symbols = List.filled_by(5000, number => names.intern(voice_name(number)))
+  for number, symbol in symbols {
+    expect names.name(symbol).utf8() == voice_name(number)
+    expect names.intern(voice_name(number)) == symbol
+  }
+}
+
+test "only the few calls that double a list allocate" {
+  var names = Interner(), allocating_calls = 0
+  for number in 0..5000 {
+    name = voice_name(number)
+    if sim.bytes_allocated(() => { _ = names.intern(name) }) > 0 { allocating_calls += 1 }
+    expect sim.bytes_allocated(() => { _ = names.intern(name) }) == 0
+  }
+
+  expect 0 < allocating_calls <= 30
+}
