@@ -20,17 +20,61 @@ pub type Symbol { pub readonly number: u32 }
 
 pub Symbol is Equal, Ordered
 
-// `store` has the long names end to end. The short ones are in the table's entries.
-pub type Interner { table: Table, store: List<u8>, hasher: Hasher }
+// The most names that any interner can hold, which is 2^31.
+pub const most_names = entries.max_size
 
+pub type NameCount = Int where 0 <= it <= most_names
+
+// Says which limit a new name would have passed, and what that limit is.
+pub type Full = too_many_names(NameCount) | store_full(Size)
+
+Full is Shown {
+  fn text(self) -> Text {
+    match self {
+      :too_many_names(limit) => "no room for another name: max_names is {limit}"
+      :store_full(limit) => "no room for a name this long: max_store_size is {limit}"
+    }
+  }
+}
+
+// `store` has the long names end to end. The short ones are in the table's entries.
+pub type Interner {
+  table: Table,
+  store: List<u8>,
+  hasher: Hasher,
+  pub readonly max_names: NameCount,
+  pub readonly max_store_size: Size,
+}
+  claim @table.size() <= @max_names and @store.size <= @max_store_size
+
+// `max_names` limits the number of distinct names, and `max_store_size` the total bytes of those
+// that are longer than 15 bytes. Neither is allocated in advance.
+//
+// Careful: the defaults are more than most machines can hold, and a program stops if it runs out of
+// memory. Set both if you don't control the input.
+//
 // The seed never affects which symbols you get. Pass a random one if the names come from someone
 // who might choose colliding ones to slow you down.
-pub fn Interner.new(seed: u64 = 0) -> Interner {
-  Interner { table: Table.new(), store: [], hasher: Hasher.new(seed) }
+pub fn Interner.new(
+  max_names: NameCount = most_names,
+  max_store_size: Size = Size.max_items(),
+  seed: u64 = 0,
+) -> Interner {
+  claim result.size() == 0 and result.store_size() == 0
+  claim result.max_names == max_names and result.max_store_size == max_store_size
+
+  Interner { table: Table.new(), store: [], hasher: Hasher.new(seed), max_names, max_store_size }
 }
 
 // Returns the symbol for a name, and stores the name if it's new. A name can be text or any bytes.
-pub inline fn Interner.intern(edit self, name: [u8]) -> Symbol {
+// If a new name doesn't fit, it fails and changes nothing.
+pub inline fn Interner.intern(edit self, name: [u8]) -> Symbol fails Full {
+  claim fails == ((old self).find(name) is none and not (old self).has_room_for(name))
+  claim if fails { identical(self, old self) }
+  claim if (old self).find(name) is some(known) {
+    succeeds and result == known and identical(self, old self)
+  }
+
   @find(name) else { @add(name) }
 }
 
@@ -70,7 +114,19 @@ pub fn Interner.store_size(self) -> Size { @store.size }
 // Stores a name that isn't there yet. Most tokens never get here, so it's kept out of their way.
 fn Interner.add(edit self, name: [u8]) -> Symbol {
   hint.no_inline()
-  cell = if is_short(name) { Cell.short(name) } else { Cell.long(@store.size, name.size) }
-  if not is_short(name) { @store.extend(name) }
+  if @size() >= @max_names { fail Full.too_many_names(@max_names) }
+  cell = if is_short(name) { Cell.short(name) } else { @store_long(name) }
   Symbol { number: @table.add(cell, @hasher.hash(name)) }
+}
+
+fn Interner.store_long(edit self, name: [u8]) -> Cell {
+  start = @store.size
+  if name.size > @max_store_size - start { fail Full.store_full(@max_store_size) }
+  @store.extend(name)
+  Cell.long(start, name.size)
+}
+
+// Whether a new name would leave the interner within its limits.
+pub spec fn Interner.has_room_for(self, name: [u8]) -> Bool {
+  @size() + 1 <= @max_names and (name.size <= 15 or @store_size() + name.size <= @max_store_size)
 }

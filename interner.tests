@@ -88,3 +88,33 @@ test "only the few calls that double a list allocate" {
 
   expect 0 < allocating_calls <= 30
 }
+
+test "at its limit on names, it refuses new ones and still knows the old ones" {
+  var names = Interner(max_names: 2)
+  alto = names.intern("alto")
+  crescendo = names.intern("\\begin-crescendo")
+  expect names.intern(each("tenor", "\\begin-diminuendo")) fails :too_many_names(2)
+  expect names.size() == 2 and names.store_size() == 16
+  expect names.intern("alto") == alto and names.intern("\\begin-crescendo") == crescendo
+  expect names.name(alto).utf8() == "alto" and names.name(crescendo).utf8() == "\\begin-crescendo"
+}
+
+test "the store can be filled to its last byte, and short names fit even then" {
+  var names = Interner(max_store_size: 32)
+  crescendo = names.intern("\\begin-crescendo")
+  expect names.intern("\\begin-diminuendo") fails :store_full(32)
+  expect names.find("\\begin-diminuendo") is none
+  expect names.intern("\\begin-glissando").number == 1 and names.store_size() == 32
+  expect names.intern("\\breathe.gently").number == 2
+  expect names.name(crescendo).utf8() == "\\begin-crescendo"
+}
+
+test "an interner with no room refuses even the empty name" {
+  var names = Interner(max_names: 0)
+  expect names.intern("") fails :too_many_names(0)
+}
+
+test "a refusal names the limit" {
+  expect "{Full.too_many_names(2)}" == "no room for another name: max_names is 2"
+  expect "{Full.store_full(32)}" == "no room for a name this long: max_store_size is 32"
+}
