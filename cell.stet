@@ -53,11 +53,14 @@ fn Cell.of_words(low: u64, high: u64) -> Cell {
 pub fn Cell.low(self) -> u64 { @bytes.load_le64(0) }
 pub fn Cell.high(self) -> u64 { @bytes.load_le64(8) }
 
-// Borrows the name, from the cell if it's short and otherwise from the store.
+// Borrows the name, from the cell if it's short and otherwise from the store that it was put in.
 pub fn Cell.name(self, store: [u8]) -> [u8] {
-  tag = @bytes[tag_at]
-  if tag != long_tag { return @bytes[..tag] }
-  start = Int(@low())
-  size = Int(@high() & ((1 << tag_shift) - 1))
-  store[start..start + size]
+  require not @is_long() or @long_size() <= store.size - @long_start()
+
+  if not @is_long() { return @bytes[..@bytes[tag_at]] }
+  store[@long_start()..@long_start() + @long_size()]
 }
+
+fn Cell.is_long(self) -> Bool { @bytes[tag_at] == long_tag }
+fn Cell.long_start(self) -> Int { Int(@low()) }
+fn Cell.long_size(self) -> Int { Int(@high() & ((1 << tag_shift) - 1)) }
