@@ -118,3 +118,19 @@ test "a refusal names the limit" {
   expect "{Full.too_many_names(2)}" == "no room for another name: max_names is 2"
   expect "{Full.store_full(32)}" == "no room for a name this long: max_store_size is 32"
 }
+
+// These pairs were found by search, so they'll need replacing if the hash function changes.
+test "names whose real hashes collide get different symbols" {
+  (first, second) = each(
+    ("voice174239", "voice252690"),
+    ("voice178217", "second-violin-desk-188856"),
+    ("second-violin-desk-158697", "voice231510"),
+    ("second-violin-desk-100551", "second-violin-desk-134894"),
+  )
+
+  var names = Interner()
+  expect names.hasher.hash(first) == names.hasher.hash(second)
+  symbols = [first, second, first, second].map(name => names.intern(name))
+  expect symbols.map(symbol => symbol.number) == [0, 1, 0, 1]
+  expect names.name(symbols[0]).utf8() == first and names.name(symbols[1]).utf8() == second
+}
