@@ -75,6 +75,11 @@ pub inline fn Interner.intern(edit self, name: [u8]) -> Symbol fails Full {
     succeeds and result == known and identical(self, old self)
   }
 
+  // A new name never gets a symbol that was given out before.
+  claim if (old self).find(name) is none and succeeds {
+    result.number == (old self).size() and @size() == (old self).size() + 1
+  }
+
   @find(name) else { @add(name) }
 }
 
