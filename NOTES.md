@@ -12,3 +12,9 @@
 4. A name is never refused while there's room for it, or if it's already there.
 5. Each name is stored once, with no allocation of its own, and growing never rereads the text.
 6. Twenty million tokens of a few hundred thousand names take seconds at most.
+
+## Other rules
+- Names are compared byte for byte, with no folding of case or Unicode forms. The empty name is a
+  name like any other.
+- If a new name would pass both limits, the refusal names `max_names`.
+- Names are never removed. To reclaim their memory, drop the interner.
