@@ -7,7 +7,6 @@
 
 pub module
 
-import hint
 import ./cell { Cell, is_short }
 import ./entries { Table }
 import ./hasher { Hasher }
@@ -116,9 +115,9 @@ pub fn Interner.size(self) -> Size { @table.size() }
 // The total size of the names that are too long to sit in their entries.
 pub fn Interner.store_size(self) -> Size { @store.size }
 
-// Stores a name that isn't there yet. Most tokens never get here, so it's kept out of their way.
+// Stores a name that isn't there yet. It hashes the name again, which keeps `find` lean for the
+// great majority of tokens, which never get here.
 fn Interner.add(edit self, name: [u8]) -> Symbol {
-  hint.no_inline()
   if @size() >= @max_names { fail Full.too_many_names(@max_names) }
   cell = if is_short(name) { Cell.short(name) } else { @store_long(name) }
   Symbol { number: @table.add(cell, @hasher.hash(name)) }
