@@ -19,7 +19,7 @@ pub fn is_short(name: [u8]) -> Bool { name.size <= max_short_size }
 // The cell includes the size, so names that differ only by zeros at the end get different cells.
 pub inline fn Cell.short(name: [u8]) -> Cell {
   require is_short(name)
-  claim result.name([]) == name
+  tested claim result.name([]) == name
 
   // Two loads that may overlap cover the name, with no loop and no read past its end.
   size = name.size
