@@ -12,7 +12,7 @@ const long_tag: u8 = 0xff
 // The tag is the top byte of the second word.
 const tag_shift = 56
 
-pub type Cell { bytes: [u8; 16] }
+pub type Cell { pub readonly bytes: [u8; 16] }
 
 pub fn is_short(name: [u8]) -> Bool { name.size <= max_short_size }
 

@@ -1,3 +1,5 @@
+import random
+
 fn numbered_cell(number: Int) -> Cell { Cell.short("{number}") }
 
 fn expect_all_are_found(hashes: [u32]) {
@@ -6,13 +8,15 @@ fn expect_all_are_found(hashes: [u32]) {
     cell = numbered_cell(number)
     expect table.find(hash, other => other == cell) is none
     expect table.add(cell, hash) == u32(number)
-    expect 2 * table.size() <= table.entries.size
+    expect 5 * (table.size() - 1) < 4 * table.entries.size
+    expect table.tags.last_items(window) == table.tags[..window]
   }
 
   expect table.size() == hashes.size
   for number, hash in hashes {
     cell = numbered_cell(number)
     expect table.find(hash, other => other == cell) == u32(number)
+    expect (table.guess(hash, other => other == cell) else u32(number)) == u32(number)
     expect table.cell(u32(number)) == cell
   }
 }
@@ -23,7 +27,7 @@ test "cells are found whatever their hashes are" (hashes: List<u32>) {
 
 test "a run of equal hashes survives growth, even if it wraps around the table's end" {
   hash: u32 = each(0, 0xffff_fff0, 0xffff_ffff)
-  expect_all_are_found(List.filled(each(8, 9, 16, 17, 200), hash))
+  expect_all_are_found(List.filled(each(8, 9, 13, 14, 16, 17, 200), hash))
 }
 
 test "a cell with another hash is dismissed without being compared" {
@@ -40,4 +44,17 @@ test "a cell with another hash is dismissed without being compared" {
 
   expect found == 99 and comparisons == 1
   expect table.find(100 << 16, _ => true) is none
+}
+
+test "a guess finds nearly every cell, even in a table that's about to grow" {
+  var rng = random.new(1), table = Table.new()
+  hashes = List.filled_by(4096 * 4 / 5, _ => u32.wrap(rng.next()))
+  for number, hash in hashes { _ = table.add(numbered_cell(number), hash) }
+
+  var hits = 0
+  for number, hash in hashes {
+    if table.guess(hash, cell => cell == numbered_cell(number)) == u32(number) { hits += 1 }
+  }
+
+  expect table.entries.size == 4096 and 100 * hits >= 95 * hashes.size
 }

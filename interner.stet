@@ -86,14 +86,20 @@ pub inline fn Interner.intern(edit self, name: [u8]) -> Symbol fails Full {
 pub inline fn Interner.find(self, name: [u8]) -> Symbol? {
   claim never allocates
 
-  number = if is_short(name) {
-    wanted = Cell.short(name)
-    @table.find(@hasher.hash_short(wanted), cell => cell == wanted)
-  } else {
-    @table.find(@hasher.hash_long(name), cell => cell.name(@store) == name)
-  }
+  Symbol { number: try (@guess(name) else @search(name)) }
+}
 
-  Symbol { number: try number }
+inline fn Interner.guess(self, name: [u8]) -> u32? {
+  if is_short(name) {
+    wanted = Cell.short(name)
+    @table.guess(@hasher.hash_short(wanted), cell => cell == wanted)
+  } else {
+    @table.guess(@hasher.hash_long(name), cell => cell.name(@store) == name)
+  }
+}
+
+fn Interner.search(self, name: [u8]) -> u32? {
+  @table.find(@hasher.hash(name), cell => cell.name(@store) == name)
 }
 
 // Borrows the name that a symbol stands for. To get it as text, call `utf8()` on the result.
