@@ -3,27 +3,37 @@ test "a short name of any size is padded with zeros, and followed by its size" (
     var expected = [u8(0); 16]
     for at in 0..size { expected[at] = bytes[at] }
     expected[15] = u8(size)
-    expect Cell.short(bytes[..size]).bytes == expected
+    expect ShortCell.of(bytes[..size]).bytes() == expected
   }
 }
 
 test "a short name doesn't need the store" {
   name = each("", "c", "\\p", "alto", "\\tuplet", "\\fermata", "\\breathe.gently")
-  expect Cell.short(name).name([]) == name.bytes
+  expect short_name(ShortCell.of(name).bytes(), name.size) == name.bytes
 }
 
 test "zeros at the end of a name count" {
-  expect Cell.short([]) != Cell.short([0])
-  expect Cell.short("a") != Cell.short(['a', 0])
+  zeros = [u8(0); 41]
+  expect ShortCell.of([]) != ShortCell.of([0])
+  expect ShortCell.of("a") != ShortCell.of(['a', 0])
+  expect not holds_medium(medium_cell(zeros[..20]), zeros[..each(19, 21)])
+}
+
+test "every byte of a medium name is compared" {
+  var name = List.filled_by(each(16..=40), at => u8(at))
+  held = medium_cell(name)
+  expect holds_medium(held, name) and held[..name.size] == name
+  name[each(0..name.size)] ^= 0x80
+  expect not holds_medium(held, name)
 }
 
 test "a long name is read from the store" {
   store = "\\begin-crescendo\\begin-diminuendo"
-  expect Cell.long(0, 16).name(store) == "\\begin-crescendo".bytes
-  expect Cell.long(16, 17).name(store) == "\\begin-diminuendo".bytes
+  expect long_name(long_cell(0, 16), store) == "\\begin-crescendo".bytes
+  expect long_name(long_cell(16, 33), store) == "\\begin-diminuendo".bytes
 }
 
-test "a long name's start and size can go beyond 32 bits" {
-  cell = Cell.long(0x12_3456_789a, 0xab_cdef_0123)
-  expect cell.low() == 0x12_3456_789a and cell.high() == 0xff00_00ab_cdef_0123
+test "a long name's start and end can go beyond 32 bits" {
+  held = long_cell(0x12_3456_789a, 0xab_cdef_0123)
+  expect held.load_le64(0) == 0x12_3456_789a and held.load_le64(8) == 0xab_cdef_0123
 }

@@ -1,5 +1,6 @@
-// An open-addressed hash table of cells, with linear probing. Cells are numbered in the order that
-// they're added, and keep their numbers when they move.
+// An open-addressed hash table of n-byte cells, with linear probing. Each cell has a number, which
+// it keeps when it moves. Several tables can share one list of `positions`, which says where the
+// cell with each number is now.
 //
 // Beside the entries is a list of one-byte tags, made from their hashes. It's small enough to stay
 // in the processor's cache, and 16 tags are compared at once. So a lookup goes straight to the
@@ -8,7 +9,6 @@
 // The table is never given the byte store or the hash function, so growing can't reread a name.
 
 import masks
-import ./cell { Cell }
 
 // Positions and hashes have 32 bits, and some entries are always vacant.
 pub const max_size = 1 << 31
@@ -18,40 +18,48 @@ const window = 16
 
 const vacant: u8 = 0
 
-type Entry { cell: Cell, hash: u32, number: u32 }
+const cache_line = 64
+
+// A cell, its hash and its number. They're kept as bytes so that no padding is needed.
+type Entry<n> { bytes: [u8; n + 8] }
+
+fn Entry.new(cell: [u8; n], hash: u32, number: u32) -> Entry<n> {
+  var bytes = [u8(0); n + 8]
+  bytes[..n].copy_from(cell)
+  bytes.store_le32(n, hash)
+  bytes.store_le32(n + 4, number)
+  Entry { bytes }
+}
+
+fn Entry.cell(self) -> [u8] { @bytes[..n] }
+fn Entry.hash(self) -> u32 { @bytes.load_le32(n) }
+fn Entry.number(self) -> u32 { @bytes.load_le32(n + 4) }
 
 // `tags` ends with a copy of its first window, so that a window can start at any position.
-// `positions` says where in `entries` the cell with each number is now.
-pub type Table { tags: List<u8>, entries: List<Entry>, positions: List<u32> }
+pub type Table<n> { tags: List<u8>, entries: List<Entry<n>>, size: Size }
   where entries.size >= window and tags.size == entries.size + window
 
-pub fn Table.new(capacity: Size = window) -> Table {
-  entries = List.filled(capacity, Entry { cell: Cell.short([]), hash: 0, number: 0 })
-  Table { tags: List.filled(capacity + window, vacant), entries, positions: [] }
+pub fn Table.new(capacity: Size = window) -> Table<n> {
+  entries = List.filled(capacity, Entry<n> { bytes: [0; n + 8] })
+  Table { tags: List.filled(capacity + window, vacant), entries, size: 0 }
 }
 
-pub fn Table.size(self) -> Size { @positions.size }
-
-pub fn Table.cell(self, number: u32) -> read Cell {
-  require number < @size()
-
-  @entries[@positions[number]].cell
-}
+pub fn Table.cell(self, position: u32) -> [u8] { @entries[position].cell() }
 
 // A shortcut for `find`, which tries only the likeliest entry. It misses a few percent of the cells
 // that are there, but has no loop, so the processor can run ahead while it waits for memory.
-pub inline fn Table.guess(self, hash: u32, matches: fn(Cell) -> Bool) -> u32? {
+pub inline fn Table.guess(self, hash: u32, matches: fn([u8]) -> Bool) -> u32? {
   home = @start_lookup(hash)
   candidates = @tags_equal_to(tag_of(hash), home)
   if candidates == 0 { return none }
 
   entry = @entries[@wrap(home + candidates.trailing_zeros())]
-  if matches(entry.cell) { entry.number } else { none }
+  if matches(entry.cell()) { entry.number() } else { none }
 }
 
 // Returns the number of a cell that has this hash and matches. Cells with other hashes aren't
 // offered to `matches`.
-pub inline fn Table.find(self, hash: u32, matches: fn(Cell) -> Bool) -> u32? {
+pub inline fn Table.find(self, hash: u32, matches: fn([u8]) -> Bool) -> u32? {
   var start = @start_lookup(hash)
   loop {
     // A cell is never beyond the first vacancy.
@@ -59,7 +67,7 @@ pub inline fn Table.find(self, hash: u32, matches: fn(Cell) -> Bool) -> u32? {
     var candidates = @tags_equal_to(tag_of(hash), start) & (vacancies ^ (vacancies -% 1))
     while candidates != 0 {
       entry = @entries[@wrap(start + candidates.trailing_zeros())]
-      if entry.hash == hash and matches(entry.cell) { return entry.number }
+      if entry.hash() == hash and matches(entry.cell()) { return entry.number() }
       candidates &= candidates - 1
     }
 
@@ -68,37 +76,37 @@ pub inline fn Table.find(self, hash: u32, matches: fn(Cell) -> Bool) -> u32? {
   }
 }
 
-// Adds a cell without looking for an equal one, and returns its number.
-pub fn Table.add(edit self, cell: Cell, hash: u32) -> u32 {
-  require @size() < max_size
+// Adds a cell without looking for an equal one. Its number is the next index in `positions`.
+pub fn Table.add(edit self, cell: [u8; n], hash: u32, edit positions: List<u32>) {
+  require positions.size < max_size
 
-  if 5 * @size() >= 4 * @entries.size { @grow() }
-  number = u32(@size())
-  position = @place(Entry { cell, hash, number })
-  @positions.push(position)
-  number
+  if @room() == 0 { @grow(edit positions) }
+  positions.push(@place(Entry(cell, hash, u32(positions.size))))
+  @size += 1
 }
 
-fn Table.grow(edit self) {
-  var larger = Table.new(2 * @entries.size)
+// How many more cells fit before the table has to grow.
+pub fn Table.room(self) -> Int { 4 * @entries.size / 5 - @size }
+
+fn Table.grow(edit self, edit positions: [u32]) {
+  var larger = Table<n>.new(2 * @entries.size)
   for at, entry in @entries {
-    if @tags[at] != vacant { @positions[entry.number] = larger.place(entry) }
+    if @tags[at] != vacant { positions[entry.number()] = larger.place(entry) }
   }
 
-  larger.positions = @positions.take()
-  larger.positions.reserve_exact(larger.size() + 1)
+  larger.size = @size
   self = larger
 }
 
 // Puts an entry in the first vacancy that `find` would come to, and returns its position.
-inline fn Table.place(edit self, entry: Entry) -> u32 {
-  var start = @wrap(entry.hash)
+inline fn Table.place(edit self, entry: Entry<n>) -> u32 {
+  var start = @wrap(entry.hash())
   while @tags_equal_to(vacant, start) == 0 { start = @wrap(start + window) }
   at = @wrap(start + @tags_equal_to(vacant, start).trailing_zeros())
 
   @entries[at] = entry
-  @tags[at] = tag_of(entry.hash)
-  if at < window { @tags[@entries.size + at] = tag_of(entry.hash) }
+  @tags[at] = tag_of(entry.hash())
+  if at < window { @tags[@entries.size + at] = tag_of(entry.hash()) }
   u32(at)
 }
 
@@ -106,8 +114,9 @@ inline fn Table.place(edit self, entry: Entry) -> u32 {
 // have to come from memory too.
 inline fn Table.start_lookup(self, hash: u32) -> Size {
   home = @wrap(hash)
-  @entries[home].cell.bytes.prefetch(0)
-  @entries[home].cell.bytes.prefetch(64)
+  @entries[home].bytes.prefetch(0)
+  @entries[home].bytes.prefetch(cache_line)
+  if n > cache_line / 2 { @entries[home].bytes.prefetch(2 * cache_line) }
   home
 }
 

@@ -1,23 +1,23 @@
 import random
 
-fn numbered_cell(number: Int) -> Cell { Cell.short("{number}") }
+fn numbered_cell(number: Int) -> [u8; 4] { u32(number).le_bytes() }
 
 fn expect_all_are_found(hashes: [u32]) {
-  var table = Table.new()
+  var table = Table<4>.new(), positions = List<u32>()
   for number, hash in hashes {
     cell = numbered_cell(number)
     expect table.find(hash, other => other == cell) is none
-    expect table.add(cell, hash) == u32(number)
-    expect 5 * (table.size() - 1) < 4 * table.entries.size
+    table.add(cell, hash, edit positions)
+    expect 5 * table.size <= 4 * table.entries.size
     expect table.tags.last_items(window) == table.tags[..window]
   }
 
-  expect table.size() == hashes.size
+  expect table.size == hashes.size and positions.size == hashes.size
   for number, hash in hashes {
     cell = numbered_cell(number)
     expect table.find(hash, other => other == cell) == u32(number)
     expect (table.guess(hash, other => other == cell) else u32(number)) == u32(number)
-    expect table.cell(u32(number)) == cell
+    expect table.cell(positions[number]) == cell
   }
 }
 
@@ -27,14 +27,16 @@ test "cells are found whatever their hashes are" (hashes: List<u32>) {
 
 test "a run of equal hashes survives growth, even if it wraps around the table's end" {
   hash: u32 = each(0, 0xffff_fff0, 0xffff_ffff)
-  expect_all_are_found(List.filled(each(8, 9, 13, 14, 16, 17, 200), hash))
+  expect_all_are_found(List.filled(each(8, 9, 12, 13, 16, 17, 200), hash))
 }
 
 test "a cell with another hash is dismissed without being compared" {
-  var table = Table.new()
+  var table = Table<4>.new(), positions = List<u32>()
 
   // These all start at the same position.
-  for number in 0..100 { _ = table.add(numbered_cell(number), u32(number << 16)) }
+  for number in 0..100 {
+    table.add(numbered_cell(number), u32(number << 16), edit positions)
+  }
 
   var comparisons = 0
   found = table.find(99 << 16, _ => {
@@ -47,9 +49,9 @@ test "a cell with another hash is dismissed without being compared" {
 }
 
 test "a guess finds nearly every cell, even in a table that's about to grow" {
-  var rng = random.new(1), table = Table.new()
+  var rng = random.new(1), table = Table<4>.new(), positions = List<u32>()
   hashes = List.filled_by(4096 * 4 / 5, _ => u32.wrap(rng.next()))
-  for number, hash in hashes { _ = table.add(numbered_cell(number), hash) }
+  for number, hash in hashes { table.add(numbered_cell(number), hash, edit positions) }
 
   var hits = 0
   for number, hash in hashes {

@@ -2,7 +2,7 @@
 // isn't cryptographic.
 
 import splitmix
-import ./cell { Cell, is_short }
+import ./cell { ShortCell, is_medium, is_short, middle_word_at }
 
 pub data Hasher { low_key: u64, high_key: u64, multiplier: u64 }
 
@@ -13,13 +13,23 @@ pub fn Hasher.new(seed: u64) -> Hasher {
   Hasher { low_key, high_key, multiplier: splitmix.increment }
 }
 
-pub inline fn Hasher.hash(self, name: [u8]) -> u32 {
-  if is_short(name) { @hash_short(Cell.short(name)) } else { @hash_long(name) }
+pub fn Hasher.hash(self, name: [u8]) -> u32 {
+  if is_short(name) { return @hash_short(ShortCell.of(name)) }
+  if is_medium(name) { @hash_medium(name) } else { @hash_long(name) }
 }
 
 // Hashes a short name that's already in its cell.
-pub inline fn Hasher.hash_short(self, cell: Cell) -> u32 {
-  @finish(fold(cell.low() ^ @low_key, cell.high() ^ @high_key))
+pub inline fn Hasher.hash_short(self, cell: ShortCell) -> u32 {
+  @finish(fold(cell.low ^ @low_key, cell.high ^ @high_key))
+}
+
+// The two ends are mixed side by side, and then with each other and the middle.
+pub inline fn Hasher.hash_medium(self, name: [u8]) -> u32 {
+  require is_medium(name)
+
+  start = @mix_block(@high_key, name, 0) ^ u64(name.size)
+  end = @mix_block(@high_key, name, name.size - 16)
+  @finish(fold(start ^ name.load_le64(middle_word_at(name)), end))
 }
 
 pub inline fn Hasher.hash_long(self, name: [u8]) -> u32 {
@@ -39,6 +49,6 @@ inline fn Hasher.mix_block(self, state: u64, name: [u8], at: Size) -> u64 {
 }
 
 // A second round spreads out names that differ only by a counter, which would otherwise cluster.
-fn Hasher.finish(self, state: u64) -> u32 { u32.wrap(fold(state, @multiplier)) }
+fn Hasher.finish(self, state: u64) -> u32 { u32((state *% @multiplier) >> 32) }
 
 fn fold(a: u64, b: u64) -> u64 { (a *% b) ^ a.mul_high(b) }

@@ -18,14 +18,20 @@ test "the size of a name affects its hash" {
 }
 
 test "the seed affects the hash" {
-  name = each("", "alto", "\\begin-crescendo-poco-a-poco")
+  name = each("", "alto", "\\begin-crescendo-poco-a-poco", "\\begin-crescendo".repeat(3))
   expect Hasher.new(0).hash(name) != Hasher.new(1).hash(name)
 }
 
 test "numbered names spread over a table as random ones would" {
   hasher = Hasher.new(each(0, 1, u64.max_value()))
-  (prefix, suffix) =
-    each(("", ""), ("voice", ""), ("second-violin-desk-", ""), ("", ".divisi.upper"))
+  (prefix, suffix) = each(
+    ("", ""),
+    ("voice", ""),
+    ("second-violin-desk-", ""),
+    ("", ".divisi.upper"),
+    ("first-violin-no-", ".divisi.upper.muted"),
+    ("parts/winds/second-movement/andante-con-moto/", ""),
+  )
   var homes = Set<u32>()
   for number in 0..4096 { homes.add(hasher.hash("{prefix}{number}{suffix}") % 8192) }
 

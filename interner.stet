@@ -7,7 +7,7 @@
 
 pub module
 
-import ./cell { Cell, is_short }
+import ./cell { ShortCell, holds_medium, is_medium, is_short, long_name }
 import ./entries { Table }
 import ./hasher { Hasher }
 
@@ -36,15 +36,22 @@ Full is Shown {
   }
 }
 
-// `store` has the long names end to end. The short ones are in the table's entries.
+// There's a table for each kind of cell, and `store` has the long names end to end. By a symbol's
+// number, `sizes` says which table has its name, and `positions` says where. A size of 255 stands
+// for any larger one too.
 pub type Interner {
-  table: Table,
+  shorts: Table<cell.short_cell_size>,
+  mediums: Table<cell.medium_cell_size>,
+  longs: Table<cell.long_cell_size>,
   store: List<u8>,
+  sizes: List<u8>,
+  positions: List<u32>,
+  store_size: Size,
   hasher: Hasher,
   pub readonly max_names: NameCount,
   pub readonly max_store_size: Size,
 }
-  tested claim @table.size() <= @max_names and @store.size <= @max_store_size
+  tested claim @positions.size <= @max_names and @store_size <= @max_store_size
 
 // `max_names` limits the number of distinct names, and `max_store_size` the total bytes of those
 // that are longer than 15 bytes. Neither is allocated in advance.
@@ -62,7 +69,18 @@ pub fn Interner.new(
   tested claim result.size() == 0 and result.store_size() == 0
   tested claim result.max_names == max_names and result.max_store_size == max_store_size
 
-  Interner { table: Table.new(), store: [], hasher: Hasher.new(seed), max_names, max_store_size }
+  Interner {
+    shorts: Table.new(),
+    mediums: Table.new(),
+    longs: Table.new(),
+    store: [],
+    sizes: [],
+    positions: [],
+    store_size: 0,
+    hasher: Hasher.new(seed),
+    max_names,
+    max_store_size,
+  }
 }
 
 // Returns the symbol for a name, and stores the name if it's new. A name can be text or any bytes.
@@ -91,15 +109,24 @@ pub inline fn Interner.find(self, name: [u8]) -> Symbol? {
 
 inline fn Interner.guess(self, name: [u8]) -> u32? {
   if is_short(name) {
-    wanted = Cell.short(name)
-    @table.guess(@hasher.hash_short(wanted), cell => cell == wanted)
+    wanted = ShortCell.of(name)
+    @shorts.guess(@hasher.hash_short(wanted), held => wanted.equals(held))
+  } else if is_medium(name) {
+    @mediums.guess(@hasher.hash_medium(name), held => holds_medium(held, name))
   } else {
-    @table.guess(@hasher.hash_long(name), cell => cell.name(@store) == name)
+    none
   }
 }
 
 fn Interner.search(self, name: [u8]) -> u32? {
-  @table.find(@hasher.hash(name), cell => cell.name(@store) == name)
+  if is_short(name) {
+    wanted = ShortCell.of(name)
+    @shorts.find(@hasher.hash_short(wanted), held => wanted.equals(held))
+  } else if is_medium(name) {
+    @mediums.find(@hasher.hash_medium(name), held => holds_medium(held, name))
+  } else {
+    @longs.find(@hasher.hash_long(name), held => long_name(held, @store) == name)
+  }
 }
 
 // Borrows the name that a symbol stands for. To get it as text, call `utf8()` on the result.
@@ -107,7 +134,11 @@ pub fn Interner.name(self, symbol: Symbol) -> [u8] {
   require symbol.number < @size()
   claim never allocates
 
-  @table.cell(symbol.number).name(@store)
+  size = @sizes[symbol.number]
+  position = @positions[symbol.number]
+  if size <= cell.max_short_size { return cell.short_name(@shorts.cell(position), size) }
+  if size <= cell.max_medium_size { return @mediums.cell(position)[..size] }
+  long_name(@longs.cell(position), @store)
 }
 
 // Returns the symbol with this number, or none if there isn't one yet.
@@ -116,24 +147,34 @@ pub fn Interner.symbol_at(self, number: Int) -> Symbol? {
 }
 
 // The number of distinct names.
-pub fn Interner.size(self) -> Size { @table.size() }
+pub fn Interner.size(self) -> Size { @positions.size }
 
-// The total size of the names that are too long to sit in their entries.
-pub fn Interner.store_size(self) -> Size { @store.size }
+// The total size of the names that are longer than 15 bytes, which `max_store_size` limits.
+pub fn Interner.store_size(self) -> Size { @store_size }
 
 // Stores a name that isn't there yet. It hashes the name again, which keeps `find` lean for the
 // great majority of tokens, which never get here.
 fn Interner.add(edit self, name: [u8]) -> Symbol {
   if @size() >= @max_names { fail Full.too_many_names(@max_names) }
-  cell = if is_short(name) { Cell.short(name) } else { @store_long(name) }
-  Symbol { number: @table.add(cell, @hasher.hash(name)) }
-}
+  if not is_short(name) {
+    if name.size > @max_store_size - @store_size { fail Full.store_full(@max_store_size) }
+    @store_size += name.size
+  }
 
-fn Interner.store_long(edit self, name: [u8]) -> Cell {
-  start = @store.size
-  if name.size > @max_store_size - start { fail Full.store_full(@max_store_size) }
-  @store.extend(name)
-  Cell.long(start, name.size)
+  number = u32(@size())
+  hash = @hasher.hash(name)
+  if is_short(name) {
+    @shorts.add(ShortCell.of(name).bytes(), hash, edit @positions)
+  } else if is_medium(name) {
+    @mediums.add(cell.medium_cell(name), hash, edit @positions)
+  } else {
+    start = @store.size
+    @store.extend(name)
+    @longs.add(cell.long_cell(start, @store.size), hash, edit @positions)
+  }
+
+  @sizes.push(u8(min(name.size, 255)))
+  Symbol { number }
 }
 
 // Whether a new name would leave the interner within its limits.

@@ -23,13 +23,24 @@ test "symbols are 32-bit numbers that count up from 0" {
   expect names.symbol_at(each(-1, 3, 1 << 32)) is none
 }
 
-test "only names of over 15 bytes go in the store, end to end and once each" {
+const long_path = "parts/winds/second-movement/andante.score"
+
+test "only names of over 40 bytes go in the store, end to end and once each" {
   var names = Interner()
-  for name in ["\\begin-crescendo", "\\breathe.gently", "\\begin-diminuendo", "\\begin-crescendo"] {
+  for name in [long_path, long_path[..40], "alto", long_path + "2", long_path] {
     _ = names.intern(name)
   }
 
-  expect names.store == "\\begin-crescendo\\begin-diminuendo".bytes
+  expect names.store == "{long_path}{long_path}2".bytes
+}
+
+test "names of over 15 bytes count toward the store's size, once each" {
+  var names = Interner()
+  for name in ["\\begin-crescendo", "\\breathe.gently", long_path, "\\begin-crescendo"] {
+    _ = names.intern(name)
+  }
+
+  expect names.store_size() == 16 + 41
 }
 
 // A multiplier of 0 gives every name the same hash.
@@ -38,7 +49,7 @@ fn Interner.make_all_hashes_collide(edit self) { @hasher.multiplier = 0 }
 test "names that differ in one byte or in size stay apart when all hashes collide" {
   var all = List<List<u8>>()
   filler: u8 = each(0, 'a', 0xff)
-  for size in 0..=33 {
+  for size in 0..=50 {
     all.push(List.filled(size, filler))
     for changed in 0..size {
       all.push(List.filled_by(size, at => if at == changed { filler ^ 1 } else { filler }))
@@ -58,18 +69,23 @@ test "names that differ in one byte or in size stay apart when all hashes collid
 test "a short name isn't mistaken for the place of a long one" {
   var names = Interner()
   names.make_all_hashes_collide()
-  long = names.intern("\\begin-crescendo")
+  long = names.intern(long_path)
 
-  // These are the bytes of that name's cell: a start of 0, a size of 16, and the tag.
-  lookalike: [u8; 16] = [0, 0, 0, 0, 0, 0, 0, 0, 16, 0, 0, 0, 0, 0, 0, 0xff]
+  // These are the bytes of that name's cell: a start of 0, and an end of 41.
+  lookalike: [u8; 16] = [0, 0, 0, 0, 0, 0, 0, 0, 41, 0, 0, 0, 0, 0, 0, 0]
   expect names.intern(lookalike[..each(9, 15, 16)]) != long
 }
 
 fn voice_name(number: Int) -> Text {
-  if number % 2 == 0 { "voice{number}" } else { "second-violin-desk-{number}" }
+  match number % 3 {
+    0 => "voice{number}"
+    1 => "second-violin-desk-{number}"
+    else => "{long_path}{number}"
+  }
 }
 
 test "symbols keep their names as the table grows" {
+  set_time_limit(120s)
   var names = Interner(seed: each(0, 7))
   symbols = List.filled_by(5000, number => names.intern(voice_name(number)))
   for number, symbol in symbols {
@@ -86,7 +102,8 @@ test "only the few calls that double a list allocate" {
     expect sim.bytes_allocated(() => { _ = names.intern(name) }) == 0
   }
 
-  expect 0 < allocating_calls <= 30
+  // The three tables, the store and the lists by number each double about ten times.
+  expect 0 < allocating_calls <= 50
 }
 
 test "at its limit on names, it refuses new ones and still knows the old ones" {
@@ -122,10 +139,11 @@ test "a refusal names the limit" {
 // These pairs were found by search, so they'll need replacing if the hash function changes.
 test "names whose real hashes collide get different symbols" {
   (first, second) = each(
-    ("voice174239", "voice252690"),
-    ("voice178217", "second-violin-desk-188856"),
-    ("second-violin-desk-158697", "voice231510"),
-    ("second-violin-desk-100551", "second-violin-desk-134894"),
+    ("voice113745", "voice135255"),
+    ("voice125848", "second-violin-desk-167967"),
+    ("second-violin-desk-100058", "voice216471"),
+    ("second-violin-desk-218201", "second-violin-desk-277498"),
+    ("parts/winds/second-movement/andante/182644", "parts/winds/second-movement/andante/201464"),
   )
 
   var names = Interner()
