@@ -1,7 +1,7 @@
 // The bytes in which an entry keeps its name. There's a kind of cell for each range of sizes. Short
 // and medium names are in their cells, and a long one's cell says where it is in the byte store.
 //
-//     short    | the name, padded with zeros (15 bytes) | size |
+//     short    | size | ... | the name | ... |
 //     medium   | the name, padded with zeros (40 bytes)                         | size |
 //     long     | start (8 bytes)      | end (8 bytes)          |
 
@@ -20,25 +20,37 @@ pub fn is_medium(name: [u8]) -> Bool { max_short_size < name.size <= max_medium_
 // A short cell as two words, which can stay in registers.
 pub type ShortCell { pub readonly low: u64, pub readonly high: u64 }
 
-// The cell includes the size, so names that differ only by zeros at the end get different cells.
+// Multiplying by `lifts[count]` moves a word's first `count` bytes to its end, and clears the rest.
+const lifts: [u64; 8] = [0, 1 << 56, 1 << 48, 1 << 40, 1 << 32, 1 << 24, 1 << 16, 1 << 8]
+
+// The high word starts with the name's last 8 bytes, or its last 4, or all of a name that's shorter
+// still. The low word ends with the bytes before those, and starts with the size, so that names
+// that differ only by zeros at the end get different cells. What follows the name is a repeat, or
+// zeros.
+//
+// A branch on a token's size is hard to predict, so sizes from 4 to 15 share four loads, which may
+// overlap and never read past the name's end.
 pub inline fn ShortCell.of(name: [u8]) -> ShortCell {
   require is_short(name)
   tested claim short_name(result.bytes(), name.size) == name
 
-  // Two loads that may overlap cover the name, with no loop and no read past its end.
   size = name.size
-  tag = u64(size) << 56
-  if size >= 8 {
-    // This takes two shifts because one of 64 bits isn't allowed.
-    rest = (name.load_le64(size - 8) >> 8) >> (8 * (max_short_size - size))
-    ShortCell { low: name.load_le64(0), high: rest | tag }
-  } else if size >= 4 {
-    end = u64(name.load_le32(size - 4)) << (8 * (size - 4))
-    ShortCell { low: u64(name.load_le32(0)) | end, high: tag }
+  if size >= 4 {
+    step = second_load_at(size)
+    split = size - 4 - step
+    start = u64(name.load_le32(0)) | (u64(name.load_le32(step)) << 32)
+    high = u64(name.load_le32(split)) | (u64(name.load_le32(size - 4)) << 32)
+    ShortCell { low: (start *% lifts[split]) | u64(size), high }
+  } else if size > 0 {
+    high = u64(name[0]) | (u64(name[size >> 1]) << 8) | (u64(name[size - 1]) << 16)
+    ShortCell { low: u64(size), high }
   } else {
-    ShortCell { low: name.load_le64_padded(), high: tag }
+    ShortCell { low: 0, high: 0 }
   }
 }
+
+// This is 4 if a short name has at least 8 bytes, and otherwise 0.
+inline fn second_load_at(size: Size) -> Size { (size >> 1) & 4 }
 
 pub fn ShortCell.bytes(self) -> [u8; short_cell_size] { two_words(@low, @high) }
 
@@ -51,7 +63,8 @@ pub inline fn ShortCell.equals(self, cell: [u8]) -> Bool {
 pub fn short_name(cell: [u8], size: Size) -> [u8] {
   require cell.size == short_cell_size, size <= max_short_size
 
-  cell[..size]
+  start = 8 - (if size < 4 { 0 } else { size - 4 - second_load_at(size) })
+  cell[start..start + size]
 }
 
 pub fn medium_cell(name: [u8]) -> [u8; medium_cell_size] {

@@ -1,10 +1,14 @@
-test "a short name of any size is padded with zeros, and followed by its size" (bytes: [u8; 15]) {
+test "a short name of any size is in its cell, which starts with that size" (bytes: [u8; 15]) {
   for size in 0..=15 {
-    var expected = [u8(0); 16]
-    for at in 0..size { expected[at] = bytes[at] }
-    expected[15] = u8(size)
-    expect ShortCell.of(bytes[..size]).bytes() == expected
+    held = ShortCell.of(bytes[..size]).bytes()
+    expect held[0] == size and short_name(held, size) == bytes[..size]
   }
+}
+
+test "a short name is split between the words as its size says" {
+  expect ShortCell.of("ab").bytes() == [2, 0, 0, 0, 0, 0, 0, 0, 'a', 'b', 'b', 0, 0, 0, 0, 0]
+  expect ShortCell.of("viola").bytes()[1..] == concat([[u8(0); 6], "violaiola"])
+  expect ShortCell.of("\\staccato").bytes()[1..] == concat([[u8(0); 6], "\\staccato"])
 }
 
 test "a short name doesn't need the store" {

@@ -139,9 +139,9 @@ test "a refusal names the limit" {
 // These pairs were found by search, so they'll need replacing if the hash function changes.
 test "names whose real hashes collide get different symbols" {
   (first, second) = each(
-    ("voice113745", "voice135255"),
-    ("voice125848", "second-violin-desk-167967"),
-    ("second-violin-desk-100058", "voice216471"),
+    ("voice154518", "voice190352"),
+    ("voice184466", "second-violin-desk-194517"),
+    ("second-violin-desk-113729", "voice144045"),
     ("second-violin-desk-218201", "second-violin-desk-277498"),
     ("parts/winds/second-movement/andante/182644", "parts/winds/second-movement/andante/201464"),
   )
