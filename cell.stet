@@ -32,7 +32,7 @@ const lifts: [u64; 8] = [0, 1 << 56, 1 << 48, 1 << 40, 1 << 32, 1 << 24, 1 << 16
 // overlap and never read past the name's end.
 pub inline fn ShortCell.of(name: [u8]) -> ShortCell {
   require is_short(name)
-  tested claim short_name(result.bytes(), name.size) == name
+  claim short_name(result.bytes(), name.size) == name
 
   size = name.size
   if size >= 4 {

@@ -51,7 +51,7 @@ pub type Interner {
   pub readonly max_names: NameCount,
   pub readonly max_store_size: Size,
 }
-  tested claim @positions.size <= @max_names and @store_size <= @max_store_size
+  claim @positions.size <= @max_names and @store_size <= @max_store_size
 
 // `max_names` limits the number of distinct names, and `max_store_size` the total bytes of those
 // that are longer than 15 bytes. Neither is allocated in advance.
@@ -66,8 +66,8 @@ pub fn Interner.new(
   max_store_size: Size = Size.max_items(),
   seed: u64 = 0,
 ) -> Interner {
-  tested claim result.size() == 0 and result.store_size() == 0
-  tested claim result.max_names == max_names and result.max_store_size == max_store_size
+  claim result.size() == 0 and result.store_size() == 0
+  claim result.max_names == max_names and result.max_store_size == max_store_size
 
   Interner {
     shorts: Table.new(),
@@ -86,14 +86,14 @@ pub fn Interner.new(
 // Returns the symbol for a name, and stores the name if it's new. A name can be text or any bytes.
 // If a new name doesn't fit, it fails and changes nothing.
 pub inline fn Interner.intern(edit self, name: [u8]) -> Symbol fails Full {
-  tested claim fails == ((old self).find(name) is none and not (old self).has_room_for(name))
-  tested claim if fails { identical(self, old self) }
-  tested claim if (old self).find(name) is some(known) {
+  claim fails == ((old self).find(name) is none and not (old self).has_room_for(name))
+  claim if fails { identical(self, old self) }
+  claim if (old self).find(name) is some(known) {
     succeeds and result == known and identical(self, old self)
   }
 
   // A new name never gets a symbol that was given out before.
-  tested claim if (old self).find(name) is none and succeeds {
+  claim if (old self).find(name) is none and succeeds {
     result.number == (old self).size() and @size() == (old self).size() + 1
   }
 
