@@ -69,6 +69,7 @@ pub fn short_name(cell: [u8], size: Size) -> [u8] {
 
 pub fn medium_cell(name: [u8]) -> [u8; medium_cell_size] {
   require is_medium(name)
+  claim result[..name.size] == name
 
   var cell = [u8(0); medium_cell_size]
   cell[..name.size].copy_from(name)

@@ -51,7 +51,7 @@ pub type Interner {
   pub readonly max_names: NameCount,
   pub readonly max_store_size: Size,
 }
-  claim @positions.size <= @max_names and @store_size <= @max_store_size
+  claim @positions.size <= @max_names and @store.size <= @store_size <= @max_store_size
 
 // `max_names` limits the number of distinct names, and `max_store_size` the total bytes of those
 // that are longer than 15 bytes. Neither is allocated in advance.
@@ -95,6 +95,11 @@ pub inline fn Interner.intern(edit self, name: [u8]) -> Symbol fails Full {
   // A new name never gets a symbol that was given out before.
   claim if (old self).find(name) is none and succeeds {
     result.number == (old self).size() and @size() == (old self).size() + 1
+  }
+
+  // Every new name of over 15 bytes counts toward the limit, whether or not it goes in the store.
+  claim if (old self).find(name) is none and succeeds {
+    @store_size() == (old self).store_size() + (if name.size > 15 { name.size } else { 0 })
   }
 
   @find(name) else { @add(name) }
