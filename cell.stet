@@ -1,9 +1,9 @@
 // The bytes in which an entry keeps its name. There's a kind of cell for each range of sizes. Short
 // and medium names are in their cells, and a long one's cell says where it is in the byte store.
 //
-//     short    | size | ... | the name | ... |
-//     medium   | the name, padded with zeros (40 bytes)                         | size |
-//     long     | start (8 bytes)      | end (8 bytes)          |
+//     short    | size | padding | the name | padding |      16 bytes
+//     medium   | the name | zeros | size |                  41 bytes
+//     long     | start | end |                              16 bytes
 
 pub const max_short_size = 15
 

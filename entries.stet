@@ -80,13 +80,10 @@ pub inline fn Table.find(self, hash: u32, matches: fn([u8]) -> Bool) -> u32? {
 pub fn Table.add(edit self, cell: [u8; n], hash: u32, edit positions: List<u32>) {
   require positions.size < max_size
 
-  if @room() == 0 { @grow(edit positions) }
+  if @size == 4 * @entries.size / 5 { @grow(edit positions) }
   positions.push(@place(Entry(cell, hash, u32(positions.size))))
   @size += 1
 }
-
-// How many more cells fit before the table has to grow.
-pub fn Table.room(self) -> Int { 4 * @entries.size / 5 - @size }
 
 fn Table.grow(edit self, edit positions: [u32]) {
   var larger = Table<n>.new(2 * @entries.size)
@@ -110,8 +107,8 @@ inline fn Table.place(edit self, entry: Entry<n>) -> u32 {
   u32(at)
 }
 
-// Returns the first position for a hash. It starts to fetch the entries there, in case the tags
-// have to come from memory too.
+// Returns the first position for a hash. It starts to fetch the first few entries from there, so
+// that they're on their way while the tags are read.
 inline fn Table.start_lookup(self, hash: u32) -> Size {
   home = @wrap(hash)
   @entries[home].bytes.prefetch(0)

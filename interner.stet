@@ -38,7 +38,7 @@ Full is Shown {
 
 // There's a table for each kind of cell, and `store` has the long names end to end. By a symbol's
 // number, `sizes` says which table has its name, and `positions` says where. A size of 255 stands
-// for any larger one too.
+// for any larger one too. `store_size` counts the bytes of medium names as well as long ones.
 pub type Interner {
   shorts: Table<cell.short_cell_size>,
   mediums: Table<cell.medium_cell_size>,
@@ -112,6 +112,8 @@ pub inline fn Interner.find(self, name: [u8]) -> Symbol? {
   Symbol { number: try (@guess(name) else @search(name)) }
 }
 
+// Finds nearly every token that's been seen before. It's all that's inlined into a caller's loop,
+// since the fewer instructions a token takes, the more tokens can wait for memory at the same time.
 inline fn Interner.guess(self, name: [u8]) -> u32? {
   if is_short(name) {
     wanted = ShortCell.of(name)

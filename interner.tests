@@ -85,7 +85,6 @@ fn voice_name(number: Int) -> Text {
 }
 
 test "symbols keep their names as the table grows" {
-  set_time_limit(120s)
   var names = Interner(seed: each(0, 7))
   symbols = List.filled_by(5000, number => names.intern(voice_name(number)))
   for number, symbol in symbols {
