@@ -2,8 +2,10 @@
 
 ## Open questions
 - **What is "running out of room"?** It's taken to mean reaching the interner's limit on names or
-  on the bytes in its store. Both can be lowered by the caller. Stet can't recover from a failed
-  allocation, so if the machine's memory runs out before either limit, the program stops.
+  on the bytes of its longer names. Both can be lowered by the caller. Stet can't recover from a
+  failed allocation, so if the machine's memory runs out before either limit, the program stops.
+- **Should `max_store_size` count only the names that are in the store?** It counts every name of
+  over 15 bytes, as callers have always been told, though those of up to 40 sit in their entries.
 
 ## Rules that must always hold
 1. Two names get the same symbol exactly when they have the same bytes, even if their hashes collide.
