@@ -32,6 +32,7 @@ const lifts: [u64; 8] = [0, 1 << 56, 1 << 48, 1 << 40, 1 << 32, 1 << 24, 1 << 16
 // overlap and never read past the name's end.
 pub inline fn ShortCell.of(name: [u8]) -> ShortCell {
   require is_short(name)
+  claim result.bytes()[0] == name.size
   claim short_name(result.bytes(), name.size) == name
 
   size = name.size
@@ -56,6 +57,7 @@ pub fn ShortCell.bytes(self) -> [u8; short_cell_size] { two_words(@low, @high) }
 
 pub inline fn ShortCell.equals(self, cell: [u8]) -> Bool {
   require cell.size == short_cell_size
+  claim result == (cell == @bytes())
 
   cell.load_le64(0) == @low and cell.load_le64(8) == @high
 }
@@ -67,9 +69,22 @@ pub fn short_name(cell: [u8], size: Size) -> [u8] {
   cell[start..start + size]
 }
 
+pub proof fn short_cell_alone_gives_back_its_name(name: [u8]) {
+  require is_short(name)
+
+  spec cell = ShortCell.of(name).bytes()
+  claim short_name(cell, cell[0]) == name
+}
+
+// Different short names have different cells, and a lookup tells those apart.
+pub proof fn short_cell_matches_only_its_name(name: [u8], other: [u8]) {
+  require is_short(name), is_short(other)
+  claim ShortCell.of(other).equals(ShortCell.of(name).bytes()) == (other == name)
+}
+
 pub fn medium_cell(name: [u8]) -> [u8; medium_cell_size] {
   require is_medium(name)
-  claim result[..name.size] == name
+  claim result[max_medium_size] == name.size and result[..name.size] == name
 
   var cell = [u8(0); medium_cell_size]
   cell[..name.size].copy_from(name)
@@ -86,12 +101,18 @@ pub fn middle_word_at(name: [u8]) -> Size {
 
 pub inline fn holds_medium(cell: [u8], name: [u8]) -> Bool {
   require cell.size == medium_cell_size, is_medium(name)
+  claim result == (cell[max_medium_size] == name.size and cell[..name.size] == name)
 
   size = name.size
   if cell[max_medium_size] != size { return false }
   start = changed_bits(cell, name, 0) | changed_bits(cell, name, 8)
   end = changed_bits(cell, name, size - 16) | changed_bits(cell, name, size - 8)
   (start | changed_bits(cell, name, middle_word_at(name)) | end) == 0
+}
+
+pub proof fn medium_cell_matches_only_its_name(name: [u8], other: [u8]) {
+  require is_medium(name), is_medium(other)
+  claim holds_medium(medium_cell(name), other) == (other == name)
 }
 
 // Refers to the name at `store[start..end]`.
@@ -104,8 +125,17 @@ pub fn long_name(cell: [u8], store: [u8]) -> [u8] {
   store[Int(cell.load_le64(0))..Int(cell.load_le64(8))]
 }
 
+// This holds for a store of any size.
+pub proof fn long_cell_gives_back_its_range(store: [u8], start: Size, end: Size) {
+  require start <= end <= store.size
+  claim long_name(long_cell(start, end), store) == store[start..end]
+}
+
 inline fn changed_bits(cell: [u8], name: [u8], at: Size) -> u64 {
   require at + 8 <= name.size <= cell.size
+  claim (result == 0) == every i in at..at + 8 { cell[i] == name[i] } by {
+    loads_same(cell, at, name, at)
+  }
 
   cell.load_le64(at) ^ name.load_le64(at)
 }
