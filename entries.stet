@@ -8,6 +8,8 @@
 //
 // The table is never given the byte store or the hash function, so growing can't reread a name.
 
+part proofs/entries
+
 import masks
 
 // Positions and hashes have 32 bits, and some entries are always vacant.
@@ -24,6 +26,8 @@ const cache_line = 64
 type Entry<n> { bytes: [u8; n + 8] }
 
 fn Entry.new(cell: [u8; n], hash: u32, number: u32) -> Entry<n> {
+  claim result.cell() == cell and result.hash() == hash and result.number() == number
+
   var bytes = [u8(0); n + 8]
   bytes[..n].copy_from(cell)
   bytes.store_le32(n, hash)
@@ -36,10 +40,17 @@ fn Entry.hash(self) -> u32 { @bytes.load_le32(n) }
 fn Entry.number(self) -> u32 { @bytes.load_le32(n + 4) }
 
 // `tags` ends with a copy of its first window, so that a window can start at any position.
-pub type Table<n> { tags: List<u8>, entries: List<Entry<n>>, size: Size }
+pub type Table<n> { tags: List<u8>, entries: List<Entry<n>>, pub readonly size: Size }
   where entries.size >= window and tags.size == entries.size + window
+  claim is_capacity(@entries.size)
+  claim every at in 0..window { @tags[@entries.size + at] == @tags[at] }
+  claim @size == used_count(@tags[..@entries.size]) and @size <= 4 * @entries.size / 5
 
 pub fn Table.new(capacity: Size = window) -> Table<n> {
+  proved require is_capacity(capacity)
+  claim result.entries.size == capacity and result.size == 0
+  claim every at in 0..capacity { result.tags[at] == vacant }
+
   entries = List.filled(capacity, Entry<n> { bytes: [0; n + 8] })
   Table { tags: List.filled(capacity + window, vacant), entries, size: 0 }
 }
@@ -60,8 +71,14 @@ pub inline fn Table.guess(self, hash: u32, matches: fn([u8]) -> Bool) -> u32? {
 // Returns the number of a cell that has this hash and matches. Cells with other hashes aren't
 // offered to `matches`.
 pub inline fn Table.find(self, hash: u32, matches: fn([u8]) -> Bool) -> u32? {
-  var start = @start_lookup(hash)
+  home = @start_lookup(hash)
+  var start = home
+  proof has_vacancy(@tags, @entries.size, home)
   loop {
+    invariant start < @entries.size
+    invariant is_run(@tags, @entries.size, home, distance(@entries.size, home, start))
+    decreases @entries.size - distance(@entries.size, home, start)
+
     // A cell is never beyond the first vacancy.
     vacancies = @tags_equal_to(vacant, start)
     var candidates = @tags_equal_to(tag_of(hash), start) & (vacancies ^ (vacancies -% 1))
@@ -72,6 +89,7 @@ pub inline fn Table.find(self, hash: u32, matches: fn([u8]) -> Bool) -> u32? {
     }
 
     if vacancies != 0 { return none }
+    prove is_run(@tags, @entries.size, home, distance(@entries.size, home, start) + window)
     start = @wrap(start + window)
   }
 }
@@ -79,32 +97,60 @@ pub inline fn Table.find(self, hash: u32, matches: fn([u8]) -> Bool) -> u32? {
 // Adds a cell without looking for an equal one. Its number is the next index in `positions`.
 pub fn Table.add(edit self, cell: [u8; n], hash: u32, edit positions: List<u32>) {
   require positions.size < max_size
+  proved require @size <= positions.size
+  claim @size == old @size + 1 and positions.size == old positions.size + 1
 
   if @size == 4 * @entries.size / 5 { @grow(edit positions) }
   positions.push(@place(Entry(cell, hash, u32(positions.size))))
-  @size += 1
 }
 
 fn Table.grow(edit self, edit positions: [u32]) {
+  proved require @entries.size < 1 << 32
+  claim @size == old @size and @entries.size == 2 * old @entries.size
+
+  proof capacity_can_double(@entries.size)
   var larger = Table<n>.new(2 * @entries.size)
   for at, entry in @entries {
+    invariant larger.entries.size == 2 * @entries.size and larger.size == used_count(@tags[..at])
+
     if @tags[at] != vacant { positions[entry.number()] = larger.place(entry) }
   }
 
-  larger.size = @size
   self = larger
 }
 
-// Puts an entry in the first vacancy that `find` would come to, and returns its position.
+// Puts an entry where `find` will come to it, and returns its position.
 inline fn Table.place(edit self, entry: Entry<n>) -> u32 {
-  var start = @wrap(entry.hash())
-  while @tags_equal_to(vacant, start) == 0 { start = @wrap(start + window) }
-  at = @wrap(start + @tags_equal_to(vacant, start).trailing_zeros())
+  proved require @size < 4 * @entries.size / 5
+  claim @size == old @size + 1 and @entries.size == old @entries.size
 
+  at = @first_vacancy(@wrap(entry.hash()))
   @entries[at] = entry
   @tags[at] = tag_of(entry.hash())
   if at < window { @tags[@entries.size + at] = tag_of(entry.hash()) }
+  @size += 1
   u32(at)
+}
+
+// Returns the first vacant position from `home` on, going round the table's end if need be.
+inline fn Table.first_vacancy(self, home: Size) -> Size {
+  require home < @entries.size
+  claim terminates
+  claim result < @entries.size and @tags[result] == vacant
+  claim is_run(@tags, @entries.size, home, distance(@entries.size, home, result))
+
+  var start = home
+  proof has_vacancy(@tags, @entries.size, home)
+  while @tags_equal_to(vacant, start) == 0 {
+    invariant start < @entries.size
+    invariant is_run(@tags, @entries.size, home, distance(@entries.size, home, start))
+    decreases @entries.size - distance(@entries.size, home, start)
+
+    prove is_run(@tags, @entries.size, home, distance(@entries.size, home, start) + window)
+    start = @wrap(start + window)
+  }
+
+  @wrap(start + @tags_equal_to(vacant, start).trailing_zeros())
 }
 
 // Returns the first position for a hash. It starts to fetch the first few entries from there, so
@@ -120,12 +166,22 @@ inline fn Table.start_lookup(self, hash: u32) -> Size {
 // Returns a bit for each position of the window that begins at `start`.
 inline fn Table.tags_equal_to(self, tag: u8, start: Size) -> u16 {
   require start < @entries.size
+  claim every offset in 0..window { has_bit(result, offset) == (@tags[start + offset] == tag) }
+  claim every at in 0..@entries.size {
+    if distance(@entries.size, start, at) < window {
+      has_bit(result, distance(@entries.size, start, at)) == (@tags[at] == tag)
+    }
+  }
 
   masks.bitmask_x16(offset => @tags[start + offset] == tag)
 }
 
 // The capacity is a power of two.
-inline fn Table.wrap(self, position: Size) -> Size { position & (@entries.size - 1) }
+inline fn Table.wrap(self, position: Size) -> Size {
+  claim result == wrapped(@entries.size, position)
+
+  position & (@entries.size - 1)
+}
 
 // Positions come from a hash's low bits, so the tag takes the high ones. It's never `vacant`.
 fn tag_of(hash: u32) -> u8 { u8(hash >> 24) | 1 }

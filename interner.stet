@@ -52,6 +52,7 @@ pub type Interner {
   pub readonly max_store_size: Size,
 }
   claim @positions.size <= @max_names and @store.size <= @store_size <= @max_store_size
+  claim @shorts.size + @mediums.size + @longs.size == @positions.size
 
 // `max_names` limits the number of distinct names, and `max_store_size` the total bytes of those
 // that are longer than 15 bytes. Neither is allocated in advance.
@@ -86,6 +87,7 @@ pub fn Interner.new(
 // Returns the symbol for a name, and stores the name if it's new. A name can be text or any bytes.
 // If a new name doesn't fit, it fails and changes nothing.
 pub inline fn Interner.intern(edit self, name: [u8]) -> Symbol fails Full {
+  claim terminates
   claim fails == ((old self).find(name) is none and not (old self).has_room_for(name))
   claim if fails { identical(self, old self) }
   claim if (old self).find(name) is some(known) {
@@ -108,6 +110,7 @@ pub inline fn Interner.intern(edit self, name: [u8]) -> Symbol fails Full {
 // Returns the symbol for a name, or none if it hasn't been interned.
 pub inline fn Interner.find(self, name: [u8]) -> Symbol? {
   claim never allocates
+  claim terminates
 
   Symbol { number: try (@guess(name) else @search(name)) }
 }

@@ -1,0 +1,47 @@
+// The terms and lemmas for the proofs about a Table.
+
+part of entries
+
+spec fn is_capacity(capacity: Size) -> Bool {
+  opaque
+
+  claim if result { window <= capacity <= 1 << 32 }
+
+  window <= capacity <= 1 << 32 and (capacity & (capacity - 1)) == 0
+}
+
+proof fn capacity_can_double(capacity: Size) {
+  require is_capacity(capacity), capacity < 1 << 32
+  claim is_capacity(2 * capacity)
+}
+
+spec fn wrapped(capacity: Size, position: Size) -> Int {
+  opaque
+
+  claim if is_capacity(capacity) { 0 <= result < capacity }
+  claim if is_capacity(capacity) and position < capacity { result == position }
+  claim if is_capacity(capacity) and capacity <= position < 2 * capacity {
+    result == position - capacity
+  }
+
+  position & (capacity - 1)
+}
+
+// The number of steps from one position to another, going round the table's end if need be.
+spec fn distance(capacity: Int, from: Int, to: Int) -> Int {
+  if from <= to { to - from } else { to - from + capacity }
+}
+
+spec fn used_count(tags: [u8]) -> Int { tags.count(tag => tag != vacant) }
+
+// Whether there's no vacancy among the `length` positions that begin at `home`.
+spec fn is_run(tags: [u8], capacity: Int, home: Int, length: Int) -> Bool {
+  capacity <= tags.size and every at in 0..capacity {
+    if distance(capacity, home, at) < length { tags[at] != vacant }
+  }
+}
+
+proof fn has_vacancy(tags: [u8], capacity: Int, home: Int) {
+  require 0 <= home < capacity <= tags.size, used_count(tags[..capacity]) < capacity
+  claim not is_run(tags, capacity, home, capacity)
+}
