@@ -45,6 +45,54 @@ pub type Table<n> { tags: List<u8>, entries: List<Entry<n>>, pub readonly size: 
   claim is_capacity(@entries.size)
   claim every at in 0..window { @tags[@entries.size + at] == @tags[at] }
   claim @size == used_count(@tags[..@entries.size]) and @size <= 4 * @entries.size / 5
+  // A lookup can reach each entry, since it has its hash's tag, and no vacancy comes before it.
+  claim every at, entry in @entries { @tags[at] == vacant or @tags[at] == tag_of(entry.hash()) }
+  claim every at, entry in @entries {
+    @tags[at] == vacant
+      or is_reached(@tags, @entries.size, wrapped(@entries.size, entry.hash()), at)
+  }
+
+// Whether the cell with this number is in this table, where `positions` says that it is.
+pub spec fn Table.has(self, number: Int, positions: [u32]) -> Bool {
+  0 <= number < positions.size
+    and @is_used(positions[number])
+    and @number_at(positions[number]) == number
+}
+
+// Whether `positions` has the position of every cell in this table.
+pub spec fn Table.is_listed_in(self, positions: [u32]) -> Bool {
+  every at in 0..@entries.size {
+    if @is_used(at) {
+      @number_at(at) < positions.size and positions[@number_at(at)] == at
+    }
+  }
+}
+
+// Whether this table has the cells that `before` had among its numbers, with the same hashes, and
+// the other tables' positions are as they were.
+pub spec fn Table.keeps(self, positions: [u32], before: Table<n>, positions_before: [u32]) -> Bool {
+  positions_before.size <= positions.size and every number, was_at in positions_before {
+    if before.has(number, positions_before) {
+      @has(number, positions) and @entries[positions[number]] == before.entries[was_at]
+    } else {
+      not @has(number, positions) and positions[number] == was_at
+    }
+  }
+}
+
+pub spec fn Table.is_used(self, at: Int) -> Bool { 0 <= at < @entries.size and @tags[at] != vacant }
+
+pub spec fn Table.number_at(self, at: Int) -> u32 {
+  require @is_used(at)
+
+  @entries[at].number()
+}
+
+pub spec fn Table.hash_at(self, at: Int) -> u32 {
+  require @is_used(at)
+
+  @entries[at].hash()
+}
 
 pub fn Table.new(capacity: Size = window) -> Table<n> {
   proved require is_capacity(capacity)
@@ -60,6 +108,12 @@ pub fn Table.cell(self, position: u32) -> [u8] { @entries[position].cell() }
 // A shortcut for `find`, which tries only the likeliest entry. It misses a few percent of the cells
 // that are there, but has no loop, so the processor can run ahead while it waits for memory.
 pub inline fn Table.guess(self, hash: u32, matches: fn([u8]) -> Bool) -> u32? {
+  claim if result is some(number) {
+    any at in 0..@entries.size {
+      @is_used(at) and @number_at(at) == number and matches(@entries[at].cell())
+    }
+  }
+
   home = @start_lookup(hash)
   candidates = @tags_equal_to(tag_of(hash), home)
   if candidates == 0 { return none }
@@ -71,18 +125,74 @@ pub inline fn Table.guess(self, hash: u32, matches: fn([u8]) -> Bool) -> u32? {
 // Returns the number of a cell that has this hash and matches. Cells with other hashes aren't
 // offered to `matches`.
 pub inline fn Table.find(self, hash: u32, matches: fn([u8]) -> Bool) -> u32? {
+  claim if result is some(number) {
+    any at in 0..@entries.size {
+      @is_used(at) and @number_at(at) == number and matches(@entries[at].cell())
+    }
+  }
+
+  claim if result is none {
+    every at in 0..@entries.size {
+      if @is_used(at) and @hash_at(at) == hash { not matches(@entries[at].cell()) }
+    }
+  }
+
   home = @start_lookup(hash)
   var start = home
   proof has_vacancy(@tags, @entries.size, home)
   loop {
     invariant start < @entries.size
-    invariant is_run(@tags, @entries.size, home, distance(@entries.size, home, start))
+    invariant is_reached(@tags, @entries.size, home, start)
+    invariant every at in 0..@entries.size {
+      if @is_used(at)
+          and @hash_at(at) == hash
+          and distance(@entries.size, home, at) < distance(@entries.size, home, start) {
+        not matches(@entries[at].cell())
+      }
+    }
+
     decreases @entries.size - distance(@entries.size, home, start)
 
     // A cell is never beyond the first vacancy.
     vacancies = @tags_equal_to(vacant, start)
     var candidates = @tags_equal_to(tag_of(hash), start) & (vacancies ^ (vacancies -% 1))
+    spec offered = candidates
+    prove if vacancies != 0 {
+      @tags[wrapped(@entries.size, start + vacancies.trailing_zeros())] == vacant
+    }
+
+    prove every at in 0..@entries.size {
+      if @is_used(at)
+          and @hash_at(at) == hash
+          and distance(@entries.size, home, at) >= distance(@entries.size, home, start)
+          and vacancies != 0 {
+        distance(@entries.size, start, at) < vacancies.trailing_zeros()
+      }
+    }
+
+    prove every at in 0..@entries.size {
+      if @is_used(at)
+          and @hash_at(at) == hash
+          and distance(@entries.size, start, at) < vacancies.trailing_zeros() {
+        has_bit(offered, distance(@entries.size, start, at))
+      }
+    }
+
     while candidates != 0 {
+      invariant every offset in 0..window {
+        if has_bit(candidates, offset) { has_bit(offered, offset) }
+      }
+
+      invariant every at in 0..@entries.size {
+        offset = distance(@entries.size, start, at)
+        if @is_used(at)
+            and @hash_at(at) == hash
+            and has_bit(offered, offset)
+            and not has_bit(candidates, offset) {
+          not matches(@entries[at].cell())
+        }
+      }
+
       entry = @entries[@wrap(start + candidates.trailing_zeros())]
       if entry.hash() == hash and matches(entry.cell()) { return entry.number() }
       candidates &= candidates - 1
@@ -97,21 +207,36 @@ pub inline fn Table.find(self, hash: u32, matches: fn([u8]) -> Bool) -> u32? {
 // Adds a cell without looking for an equal one. Its number is the next index in `positions`.
 pub fn Table.add(edit self, cell: [u8; n], hash: u32, edit positions: List<u32>) {
   require positions.size < max_size
-  proved require @size <= positions.size
+  proved require @size <= positions.size and @is_listed_in(positions)
   claim @size == old @size + 1 and positions.size == old positions.size + 1
+  claim @is_listed_in(positions)
+  claim @keeps(positions, old self, old positions)
+  claim @has(old positions.size, positions)
+  claim @cell(positions[old positions.size]) == cell
+    and @hash_at(positions[old positions.size]) == hash
 
   if @size == 4 * @entries.size / 5 { @grow(edit positions) }
   positions.push(@place(Entry(cell, hash, u32(positions.size))))
 }
 
 fn Table.grow(edit self, edit positions: [u32]) {
-  proved require @entries.size < 1 << 32
+  proved require @entries.size < 1 << 32 and @is_listed_in(positions)
+  claim @is_listed_in(positions)
+  claim @keeps(positions, old self, old positions)
   claim @size == old @size and @entries.size == 2 * old @entries.size
 
   proof capacity_can_double(@entries.size)
   var larger = Table<n>.new(2 * @entries.size)
   for at, entry in @entries {
     invariant larger.entries.size == 2 * @entries.size and larger.size == used_count(@tags[..at])
+    invariant larger.is_listed_in(positions)
+    invariant every number, was_at in old positions {
+      if was_at < at and @has(number, old positions) {
+        larger.has(number, positions) and larger.entries[positions[number]] == @entries[was_at]
+      } else {
+        not larger.has(number, positions) and positions[number] == was_at
+      }
+    }
 
     if @tags[at] != vacant { positions[entry.number()] = larger.place(entry) }
   }
@@ -123,6 +248,12 @@ fn Table.grow(edit self, edit positions: [u32]) {
 inline fn Table.place(edit self, entry: Entry<n>) -> u32 {
   proved require @size < 4 * @entries.size / 5
   claim @size == old @size + 1 and @entries.size == old @entries.size
+  claim @is_used(result) and not (old self).is_used(result) and @entries[result] == entry
+  claim every other in 0..@entries.size {
+    if other != result {
+      @tags[other] == (old @tags)[other] and @entries[other] == (old @entries)[other]
+    }
+  }
 
   at = @first_vacancy(@wrap(entry.hash()))
   @entries[at] = entry
@@ -137,13 +268,13 @@ inline fn Table.first_vacancy(self, home: Size) -> Size {
   require home < @entries.size
   claim terminates
   claim result < @entries.size and @tags[result] == vacant
-  claim is_run(@tags, @entries.size, home, distance(@entries.size, home, result))
+  claim is_reached(@tags, @entries.size, home, result)
 
   var start = home
   proof has_vacancy(@tags, @entries.size, home)
   while @tags_equal_to(vacant, start) == 0 {
     invariant start < @entries.size
-    invariant is_run(@tags, @entries.size, home, distance(@entries.size, home, start))
+    invariant is_reached(@tags, @entries.size, home, start)
     decreases @entries.size - distance(@entries.size, home, start)
 
     prove is_run(@tags, @entries.size, home, distance(@entries.size, home, start) + window)

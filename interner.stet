@@ -53,6 +53,16 @@ pub type Interner {
 }
   claim @positions.size <= @max_names and @store.size <= @store_size <= @max_store_size
   claim @shorts.size + @mediums.size + @longs.size == @positions.size
+  claim @shorts.is_listed_in(@positions)
+  claim @mediums.is_listed_in(@positions)
+  claim @longs.is_listed_in(@positions)
+  // Each symbol has an entry in the table for its size, and in no other.
+  claim @sizes.size == @positions.size
+  claim every number, size in @sizes {
+    @shorts.has(number, @positions) == (size <= cell.max_short_size)
+      and @mediums.has(number, @positions) == (cell.max_short_size < size <= cell.max_medium_size)
+      and @longs.has(number, @positions) == (size > cell.max_medium_size)
+  }
 
 // `max_names` limits the number of distinct names, and `max_store_size` the total bytes of those
 // that are longer than 15 bytes. Neither is allocated in advance.

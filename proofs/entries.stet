@@ -41,6 +41,11 @@ spec fn is_run(tags: [u8], capacity: Int, home: Int, length: Int) -> Bool {
   }
 }
 
+// Whether a lookup that begins at `home` comes to no vacancy before `at`.
+spec fn is_reached(tags: [u8], capacity: Int, home: Int, at: Int) -> Bool {
+  is_run(tags, capacity, home, distance(capacity, home, at))
+}
+
 proof fn has_vacancy(tags: [u8], capacity: Int, home: Int) {
   require 0 <= home < capacity <= tags.size, used_count(tags[..capacity]) < capacity
   claim not is_run(tags, capacity, home, capacity)
