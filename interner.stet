@@ -7,6 +7,8 @@
 
 pub module
 
+part proofs/interner
+
 import ./cell { ShortCell, holds_medium, is_medium, is_short, long_name }
 import ./entries { Table }
 import ./hasher { Hasher }
@@ -39,6 +41,7 @@ Full is Shown {
 // There's a table for each kind of cell, and `store` has the long names end to end. By a symbol's
 // number, `sizes` says which table has its name, and `positions` says where. A size of 255 stands
 // for any larger one too. `store_size` counts the bytes of medium names as well as long ones.
+// `names` is the plain list that all this stands for. Only proofs have it.
 pub type Interner {
   shorts: Table<cell.short_cell_size>,
   mediums: Table<cell.medium_cell_size>,
@@ -50,6 +53,7 @@ pub type Interner {
   hasher: Hasher,
   pub readonly max_names: NameCount,
   pub readonly max_store_size: Size,
+  names: ProofOnly<List<List<u8>>>,
 }
   claim @positions.size <= @max_names and @store.size <= @store_size <= @max_store_size
   claim @shorts.size + @mediums.size + @longs.size == @positions.size
@@ -62,6 +66,25 @@ pub type Interner {
     @shorts.has(number, @positions) == (size <= cell.max_short_size)
       and @mediums.has(number, @positions) == (cell.max_short_size < size <= cell.max_medium_size)
       and @longs.has(number, @positions) == (size > cell.max_medium_size)
+  }
+  // That entry has the symbol's name and its hash, and no two symbols have the same name.
+  claim @names.size == @positions.size
+  claim every number, name in @names { @sizes[number] == min(name.size, 255) }
+  claim every number, name in @names {
+    if name.size <= cell.max_short_size { has_short(@shorts, @positions[number], name, @hasher) }
+  }
+  claim every number, name in @names {
+    if cell.max_short_size < name.size <= cell.max_medium_size {
+      has_medium(@mediums, @positions[number], name, @hasher)
+    }
+  }
+  claim every number, name in @names {
+    if name.size > cell.max_medium_size {
+      has_long(@longs, @positions[number], name, @hasher, @store)
+    }
+  }
+  claim every number, name in @names {
+    every earlier in 0..number { @names[earlier] != name }
   }
 
 // `max_names` limits the number of distinct names, and `max_store_size` the total bytes of those
@@ -91,6 +114,7 @@ pub fn Interner.new(
     hasher: Hasher.new(seed),
     max_names,
     max_store_size,
+    names: proof_only([]),
   }
 }
 
@@ -98,6 +122,11 @@ pub fn Interner.new(
 // If a new name doesn't fit, it fails and changes nothing.
 pub inline fn Interner.intern(edit self, name: [u8]) -> Symbol fails Full {
   claim terminates
+
+  // The symbol gives back this name, and every earlier symbol keeps its own.
+  claim if succeeds { result.number < @size() and @name(result) == name }
+  claim (old self).names().is_prefix_of(@names())
+
   claim fails == ((old self).find(name) is none and not (old self).has_room_for(name))
   claim if fails { identical(self, old self) }
   claim if (old self).find(name) is some(known) {
@@ -121,6 +150,8 @@ pub inline fn Interner.intern(edit self, name: [u8]) -> Symbol fails Full {
 pub inline fn Interner.find(self, name: [u8]) -> Symbol? {
   claim never allocates
   claim terminates
+  claim (result is none) == not @names().has(name)
+  claim if result is some(symbol) { symbol.number < @size() and @name(symbol) == name }
 
   Symbol { number: try (@guess(name) else @search(name)) }
 }
@@ -128,6 +159,8 @@ pub inline fn Interner.find(self, name: [u8]) -> Symbol? {
 // Finds nearly every token that's been seen before. It's all that's inlined into a caller's loop,
 // since the fewer instructions a token takes, the more tokens can wait for memory at the same time.
 inline fn Interner.guess(self, name: [u8]) -> u32? {
+  claim if result is some(number) { number < @size() and @names[number] == name }
+
   if is_short(name) {
     wanted = ShortCell.of(name)
     @shorts.guess(@hasher.hash_short(wanted), held => wanted.equals(held))
@@ -139,6 +172,11 @@ inline fn Interner.guess(self, name: [u8]) -> u32? {
 }
 
 fn Interner.search(self, name: [u8]) -> u32? {
+  claim if result is some(number) { number < @size() and @names[number] == name }
+  claim if result is none {
+    every known in @names { known != name }
+  }
+
   if is_short(name) {
     wanted = ShortCell.of(name)
     @shorts.find(@hasher.hash_short(wanted), held => wanted.equals(held))
@@ -153,6 +191,7 @@ fn Interner.search(self, name: [u8]) -> u32? {
 pub fn Interner.name(self, symbol: Symbol) -> [u8] {
   require symbol.number < @size()
   claim never allocates
+  claim result == @names()[symbol.number]
 
   size = @sizes[symbol.number]
   position = @positions[symbol.number]
@@ -175,6 +214,9 @@ pub fn Interner.store_size(self) -> Size { @store_size }
 // Stores a name that isn't there yet. It hashes the name again, which keeps `find` lean for the
 // great majority of tokens, which never get here.
 fn Interner.add(edit self, name: [u8]) -> Symbol {
+  proved require not @names.has(name)
+  claim if succeeds { @names == old @names + [name] }
+
   if @size() >= @max_names { fail Full.too_many_names(@max_names) }
   if not is_short(name) {
     if name.size > @max_store_size - @store_size { fail Full.store_full(@max_store_size) }
@@ -194,8 +236,12 @@ fn Interner.add(edit self, name: [u8]) -> Symbol {
   }
 
   @sizes.push(u8(min(name.size, 255)))
+  @names = proof_only(@names + [name])
   Symbol { number }
 }
+
+// The names that have been interned, each at its symbol's number.
+pub spec fn Interner.names(self) -> [List<u8>] { @names }
 
 // Whether a new name would leave the interner within its limits.
 pub spec fn Interner.has_room_for(self, name: [u8]) -> Bool {

@@ -1,0 +1,36 @@
+// What it means for a table's entry to have a name.
+
+part of interner
+
+spec fn has_short(table: Table<cell.short_cell_size>, at: u32, name: [u8], hasher: Hasher) -> Bool {
+  name.size <= cell.max_short_size
+    and table.is_used(at)
+    and table.cell(at) == ShortCell.of(name).bytes()
+    and table.hash_at(at) == hasher.hash_short(ShortCell.of(name))
+}
+
+spec fn has_medium(
+  table: Table<cell.medium_cell_size>,
+  at: u32,
+  name: [u8],
+  hasher: Hasher,
+) -> Bool {
+  cell.max_short_size < name.size <= cell.max_medium_size
+    and table.is_used(at)
+    and table.cell(at) == cell.medium_cell(name)
+    and table.hash_at(at) == hasher.hash_medium(name)
+}
+
+spec fn has_long(
+  table: Table<cell.long_cell_size>,
+  at: u32,
+  name: [u8],
+  hasher: Hasher,
+  store: [u8],
+) -> Bool {
+  cell.max_medium_size < name.size <= store.size <= 1 << 48
+    and table.is_used(at)
+    and table.cell(at).load_le64(0) <= table.cell(at).load_le64(8) <= store.size
+    and long_name(table.cell(at), store) == name
+    and table.hash_at(at) == hasher.hash_long(name)
+}
