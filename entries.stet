@@ -193,6 +193,7 @@ pub inline fn Table.find(self, hash: u32, matches: fn([u8]) -> Bool) -> u32? {
         }
       }
 
+      prove @is_used(wrapped(@entries.size, start + candidates.trailing_zeros()))
       entry = @entries[@wrap(start + candidates.trailing_zeros())]
       if entry.hash() == hash and matches(entry.cell()) { return entry.number() }
       candidates &= candidates - 1

@@ -100,6 +100,7 @@ pub fn Interner.new(
   max_store_size: Size = Size.max_items(),
   seed: u64 = 0,
 ) -> Interner {
+  claim never panics
   claim result.size() == 0 and result.store_size() == 0
   claim result.max_names == max_names and result.max_store_size == max_store_size
 
@@ -121,6 +122,7 @@ pub fn Interner.new(
 // Returns the symbol for a name, and stores the name if it's new. A name can be text or any bytes.
 // If a new name doesn't fit, it fails and changes nothing.
 pub inline fn Interner.intern(edit self, name: [u8]) -> Symbol fails Full {
+  claim never panics
   claim terminates
 
   // The symbol gives back this name, and every earlier symbol keeps its own.
@@ -149,6 +151,7 @@ pub inline fn Interner.intern(edit self, name: [u8]) -> Symbol fails Full {
 // Returns the symbol for a name, or none if it hasn't been interned.
 pub inline fn Interner.find(self, name: [u8]) -> Symbol? {
   claim never allocates
+  claim never panics
   claim terminates
   claim (result is none) == not @names().has(name)
   claim if result is some(symbol) { symbol.number < @size() and @name(symbol) == name }
@@ -183,6 +186,12 @@ fn Interner.search(self, name: [u8]) -> u32? {
   } else if is_medium(name) {
     @mediums.find(@hasher.hash_medium(name), held => holds_medium(held, name))
   } else {
+    prove every at: u32 {
+      if @longs.is_used(at) {
+        @longs.cell(at).load_le64(0) <= @longs.cell(at).load_le64(8) <= @store.size
+      }
+    }
+
     @longs.find(@hasher.hash_long(name), held => long_name(held, @store) == name)
   }
 }
@@ -191,6 +200,7 @@ fn Interner.search(self, name: [u8]) -> u32? {
 pub fn Interner.name(self, symbol: Symbol) -> [u8] {
   require symbol.number < @size()
   claim never allocates
+  claim never panics
   claim result == @names()[symbol.number]
 
   size = @sizes[symbol.number]
