@@ -86,6 +86,9 @@ pub type Interner {
   claim every number, name in @names {
     every earlier in 0..number { @names[earlier] != name }
   }
+  // The store has each long name once, and nothing else.
+  claim @store == @names.flat_map(name => if name.size > 40 { name } else { [] })
+  claim @store_size == @names.sum(name => if name.size > 15 { name.size } else { 0 })
 
 // `max_names` limits the number of distinct names, and `max_store_size` the total bytes of those
 // that are longer than 15 bytes. Neither is allocated in advance.
@@ -131,6 +134,12 @@ pub inline fn Interner.intern(edit self, name: [u8]) -> Symbol fails Full {
 
   claim fails == ((old self).find(name) is none and not (old self).has_room_for(name))
   claim if fails { identical(self, old self) }
+  claim @max_names == old @max_names and @max_store_size == old @max_store_size
+
+  // A refusal gives the limit that was reached, which is `max_names` if both were.
+  claim if fails :too_many_names(limit) { limit == @max_names and @size() == limit }
+  claim if fails :store_full(limit) { limit == @max_store_size and @size() < @max_names }
+
   claim if (old self).find(name) is some(known) {
     succeeds and result == known and identical(self, old self)
   }
@@ -212,11 +221,19 @@ pub fn Interner.name(self, symbol: Symbol) -> [u8] {
 
 // Returns the symbol with this number, or none if there isn't one yet.
 pub fn Interner.symbol_at(self, number: Int) -> Symbol? {
+  claim never panics
+  claim (result is not none) == (0 <= number < @size())
+  claim if result is some(symbol) { symbol.number == number }
+
   if 0 <= number < @size() { Symbol { number: u32(number) } } else { none }
 }
 
 // The number of distinct names.
-pub fn Interner.size(self) -> Size { @positions.size }
+pub fn Interner.size(self) -> Size {
+  claim result == @names().size
+
+  @positions.size
+}
 
 // The total size of the names that are longer than 15 bytes, which `max_store_size` limits.
 pub fn Interner.store_size(self) -> Size { @store_size }
@@ -227,13 +244,13 @@ fn Interner.add(edit self, name: [u8]) -> Symbol {
   proved require not @names.has(name)
   claim if succeeds { @names == old @names + [name] }
 
-  if @size() >= @max_names { fail Full.too_many_names(@max_names) }
+  number = u32(@size())
+  if number >= @max_names { fail Full.too_many_names(@max_names) }
   if not is_short(name) {
     if name.size > @max_store_size - @store_size { fail Full.store_full(@max_store_size) }
     @store_size += name.size
   }
 
-  number = u32(@size())
   hash = @hasher.hash(name)
   if is_short(name) {
     @shorts.add(ShortCell.of(name).bytes(), hash, edit @positions)
