@@ -66,6 +66,29 @@ test "names that differ in one byte or in size stay apart when all hashes collid
   }
 }
 
+// With real hashes, such names would be told apart before their bytes were compared.
+test "every byte of a long name is compared when all hashes collide" {
+  size = each(64, 65, 255, 256, 300)
+  var names = Interner()
+  names.make_all_hashes_collide()
+  for changed in 0..=size {
+    name = List.filled_by(size, at => if at == changed { u8('b') } else { u8('a') })
+    symbol = names.intern(name)
+    expect symbol.number == changed and names.find(name) == symbol and names.name(symbol) == name
+  }
+}
+
+test "a long name isn't mistaken for one that it starts with, when all hashes collide" {
+  text = List.filled(65_536 + 41, u8('a'))
+  sizes: List<Int> = [255, 41, 256, 254, 256 + 41, 65_536 + 41, 65_536]
+  var names = Interner()
+  names.make_all_hashes_collide()
+  for number, size in sizes + sizes {
+    symbol = names.intern(text[..size])
+    expect symbol.number == number % sizes.size and names.name(symbol) == text[..size]
+  }
+}
+
 test "a short name isn't mistaken for the place of a long one" {
   var names = Interner()
   names.make_all_hashes_collide()
@@ -123,6 +146,12 @@ test "the store can be filled to its last byte, and short names fit even then" {
   expect names.intern("\\begin-glissando").number == 1 and names.store_size() == 32
   expect names.intern("\\breathe.gently").number == 2
   expect names.name(crescendo).utf8() == "\\begin-crescendo"
+}
+
+test "a name that would pass both limits is refused for max_names" {
+  var names = Interner(max_names: 1, max_store_size: 41)
+  _ = names.intern(long_path)
+  expect names.intern(long_path + "2") fails :too_many_names(1)
 }
 
 test "an interner with no room refuses even the empty name" {
