@@ -2,10 +2,7 @@
 
 import interner { Interner, Symbol }
 import ../bench/score { make_score }
-
-fn check(holds: Bool, rule: Str) {
-  if not holds { panic("broken: {rule}") }
-}
+import ./support/checks { check }
 
 fn main() {
   score = make_score(20_000_000, 300_000, :uniform)
