@@ -133,9 +133,7 @@ pub proof fn long_cell_gives_back_its_range(store: [u8], start: Size, end: Size)
 
 inline fn changed_bits(cell: [u8], name: [u8], at: Size) -> u64 {
   require at + 8 <= name.size <= cell.size
-  claim (result == 0) == every i in at..at + 8 { cell[i] == name[i] } by {
-    loads_same(cell, at, name, at)
-  }
+  claim (result == 0) == every i in at..at + 8 { cell[i] == name[i] }
 
   cell.load_le64(at) ^ name.load_le64(at)
 }

@@ -226,11 +226,9 @@ fn Table.grow(edit self, edit positions: [u32]) {
   claim @keeps(positions, old self, old positions)
   claim @size == old @size and @entries.size == 2 * old @entries.size
 
-  proof capacity_can_double(@entries.size)
   var larger = Table<n>.new(2 * @entries.size)
   for at, entry in @entries {
     invariant larger.entries.size == 2 * @entries.size and larger.size == used_count(@tags[..at])
-    invariant larger.is_listed_in(positions)
     invariant every number, was_at in old positions {
       if was_at < at and @has(number, old positions) {
         larger.has(number, positions) and larger.entries[positions[number]] == @entries[was_at]
@@ -274,7 +272,6 @@ inline fn Table.first_vacancy(self, home: Size) -> Size {
   var start = home
   proof has_vacancy(@tags, @entries.size, home)
   while @tags_equal_to(vacant, start) == 0 {
-    invariant start < @entries.size
     invariant is_reached(@tags, @entries.size, home, start)
     decreases @entries.size - distance(@entries.size, home, start)
 

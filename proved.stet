@@ -41,8 +41,6 @@ fn intern_those_that_fit(edit names: Interner, tokens: [List<u8>]) {
   claim (old names).names().is_prefix_of(names.names())
 
   for token in tokens {
-    invariant (old names).names().is_prefix_of(names.names())
-
     _ = names.intern(token) catch _ { continue }
   }
 }

@@ -10,11 +10,6 @@ spec fn is_capacity(capacity: Size) -> Bool {
   window <= capacity <= 1 << 32 and (capacity & (capacity - 1)) == 0
 }
 
-proof fn capacity_can_double(capacity: Size) {
-  require is_capacity(capacity), capacity < 1 << 32
-  claim is_capacity(2 * capacity)
-}
-
 spec fn wrapped(capacity: Size, position: Size) -> Int {
   opaque
 
