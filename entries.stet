@@ -94,6 +94,8 @@ pub spec fn Table.hash_at(self, at: Int) -> u32 {
   @entries[at].hash()
 }
 
+spec fn Table.has_hash(self, at: Int, hash: u32) -> Bool { @is_used(at) and @hash_at(at) == hash }
+
 pub fn Table.new(capacity: Size = window) -> Table<n> {
   proved require is_capacity(capacity)
   claim result.entries.size == capacity and result.size == 0
@@ -133,74 +135,60 @@ pub inline fn Table.find(self, hash: u32, matches: fn([u8]) -> Bool) -> u32? {
 
   claim if result is none {
     every at in 0..@entries.size {
-      if @is_used(at) and @hash_at(at) == hash { not matches(@entries[at].cell()) }
+      if @has_hash(at, hash) { not matches(@entries[at].cell()) }
     }
   }
 
+  spec capacity = @entries.size
   home = @start_lookup(hash)
   var start = home
-  proof has_vacancy(@tags, @entries.size, home)
+  proof has_vacancy(@tags, capacity, home)
   loop {
-    invariant start < @entries.size
-    invariant is_reached(@tags, @entries.size, home, start)
-    invariant every at in 0..@entries.size {
-      if @is_used(at)
-          and @hash_at(at) == hash
-          and distance(@entries.size, home, at) < distance(@entries.size, home, start) {
+    // The windows before `start` had no vacancy and no match.
+    invariant start < capacity
+    invariant is_reached(@tags, capacity, home, start)
+    invariant every at in 0..capacity {
+      if @has_hash(at, hash) and distance(capacity, home, at) < distance(capacity, home, start) {
         not matches(@entries[at].cell())
       }
     }
 
-    decreases @entries.size - distance(@entries.size, home, start)
+    decreases capacity - distance(capacity, home, start)
 
     // A cell is never beyond the first vacancy.
     vacancies = @tags_equal_to(vacant, start)
     var candidates = @tags_equal_to(tag_of(hash), start) & (vacancies ^ (vacancies -% 1))
     spec offered = candidates
-    prove if vacancies != 0 {
-      @tags[wrapped(@entries.size, start + vacancies.trailing_zeros())] == vacant
+    proof if vacancies != 0 {
+      @vacancy_ends_search(hash, start, vacancies.trailing_zeros())
     }
 
-    prove every at in 0..@entries.size {
-      if @is_used(at)
-          and @hash_at(at) == hash
-          and distance(@entries.size, home, at) >= distance(@entries.size, home, start)
-          and vacancies != 0 {
-        distance(@entries.size, start, at) < vacancies.trailing_zeros()
-      }
-    }
-
-    prove every at in 0..@entries.size {
-      if @is_used(at)
-          and @hash_at(at) == hash
-          and distance(@entries.size, start, at) < vacancies.trailing_zeros() {
-        has_bit(offered, distance(@entries.size, start, at))
-      }
+    prove every at in 0..capacity {
+      offset = distance(capacity, start, at)
+      if @has_hash(at, hash) and offset < vacancies.trailing_zeros() { has_bit(offered, offset) }
     }
 
     while candidates != 0 {
+      // Candidates are only ever dropped, and those that were didn't match.
       invariant every offset in 0..window {
         if has_bit(candidates, offset) { has_bit(offered, offset) }
       }
 
-      invariant every at in 0..@entries.size {
-        offset = distance(@entries.size, start, at)
-        if @is_used(at)
-            and @hash_at(at) == hash
-            and has_bit(offered, offset)
-            and not has_bit(candidates, offset) {
+      invariant every at in 0..capacity {
+        offset = distance(capacity, start, at)
+        if @has_hash(at, hash) and has_bit(offered, offset) and not has_bit(candidates, offset) {
           not matches(@entries[at].cell())
         }
       }
 
-      prove @is_used(wrapped(@entries.size, start + candidates.trailing_zeros()))
+      prove @is_used(wrapped(capacity, start + candidates.trailing_zeros()))
       entry = @entries[@wrap(start + candidates.trailing_zeros())]
       if entry.hash() == hash and matches(entry.cell()) { return entry.number() }
       candidates &= candidates - 1
     }
 
     if vacancies != 0 { return none }
-    prove is_run(@tags, @entries.size, home, distance(@entries.size, home, start) + window)
+    prove is_run(@tags, capacity, home, distance(capacity, home, start) + window)
     start = @wrap(start + window)
   }
 }
@@ -229,6 +217,8 @@ fn Table.grow(edit self, edit positions: [u32]) {
   var larger = Table<n>.new(2 * @entries.size)
   for at, entry in @entries {
     invariant larger.entries.size == 2 * @entries.size and larger.size == used_count(@tags[..at])
+
+    // The entries before `at` have moved, and no other position has changed.
     invariant every number, was_at in old positions {
       if was_at < at and @has(number, old positions) {
         larger.has(number, positions) and larger.entries[positions[number]] == @entries[was_at]

@@ -56,6 +56,7 @@ pub type Interner {
   names: ProofOnly<List<List<u8>>>,
 }
   claim @positions.size <= @max_names and @store.size <= @store_size <= @max_store_size
+  // Every entry belongs to a symbol.
   claim @shorts.size + @mediums.size + @longs.size == @positions.size
   claim @shorts.is_listed_in(@positions)
   claim @mediums.is_listed_in(@positions)

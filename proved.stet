@@ -19,6 +19,7 @@ pub fn get_equal_symbols(
 
 // A symbol gives back its name, whatever is interned or refused after it.
 pub fn read_back_later(edit names: Interner, name: [u8], later: [List<u8>]) -> List<u8> fails Full {
+  claim if (old names).has_room_for(name) { succeeds }
   claim if succeeds { result == name }
 
   symbol = names.intern(name)
@@ -28,6 +29,7 @@ pub fn read_back_later(edit names: Interner, name: [u8], later: [List<u8>]) -> L
 
 // A name that was accepted is always found and never refused, even once the interner is full.
 pub fn is_still_known(edit names: Interner, name: [u8], later: [List<u8>]) -> Bool fails Full {
+  claim if (old names).has_room_for(name) { succeeds }
   claim if succeeds { result }
 
   symbol = names.intern(name)

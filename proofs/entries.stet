@@ -2,6 +2,7 @@
 
 part of entries
 
+// A power of two, whose positions fit in 32 bits.
 spec fn is_capacity(capacity: Size) -> Bool {
   opaque
 
@@ -10,6 +11,7 @@ spec fn is_capacity(capacity: Size) -> Bool {
   window <= capacity <= 1 << 32 and (capacity & (capacity - 1)) == 0
 }
 
+// What `Table.wrap` returns. These claims spare the other proofs from reasoning about bits.
 spec fn wrapped(capacity: Size, position: Size) -> Int {
   opaque
 
@@ -41,7 +43,25 @@ spec fn is_reached(tags: [u8], capacity: Int, home: Int, at: Int) -> Bool {
   is_run(tags, capacity, home, distance(capacity, home, at))
 }
 
+// A run can't go all the way round, which is why every search ends.
 proof fn has_vacancy(tags: [u8], capacity: Int, home: Int) {
   require 0 <= home < capacity <= tags.size, used_count(tags[..capacity]) < capacity
   claim not is_run(tags, capacity, home, capacity)
+}
+
+// Once a search comes to a vacancy, `length` positions after `start`, no entry further on has its
+// hash.
+proof fn Table.vacancy_ends_search(self, hash: u32, start: Size, length: Size) {
+  spec capacity = @entries.size
+  spec home = wrapped(capacity, hash)
+
+  require start < capacity, length < window
+  require @tags[wrapped(capacity, start + length)] == vacant
+
+  claim every at in 0..capacity {
+    if @has_hash(at, hash) {
+      distance(capacity, home, at) < distance(capacity, home, start)
+        or distance(capacity, start, at) < length
+    }
+  }
 }
