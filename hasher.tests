@@ -1,6 +1,6 @@
 test "every byte of a name affects its hash" {
   hasher = Hasher.new(0)
-  for size in 1..=70 {
+  for size in 1..=300 {
     var name = List.filled(size, u8('a'))
     original = hasher.hash(name)
     for at in 0..size {

@@ -159,9 +159,17 @@ test "an interner with no room refuses even the empty name" {
   expect names.intern("") fails :too_many_names(0)
 }
 
+test "the limits are as high as they can be, unless they're given" {
+  expect Interner().max_names == 1 << 31 and Interner().max_store_size == Size.max_items()
+}
+
 test "a refusal names the limit" {
   expect "{Full.too_many_names(2)}" == "no room for another name: max_names is 2"
   expect "{Full.store_full(32)}" == "no room for a name this long: max_store_size is 32"
+}
+
+test "the seed that an interner is given affects its hashes" {
+  expect Interner(seed: 1).hasher.hash("alto") != Interner(seed: 2).hasher.hash("alto")
 }
 
 // These pairs were found by search, so they'll need replacing if the hash function changes.
