@@ -116,6 +116,16 @@ test "symbols keep their names as the table grows" {
   }
 }
 
+// A guess that misses only costs time, so no claim or answer would show it.
+test "a guess finds nearly every short or medium name, even in a table that's about to grow" {
+  prefix = each("voice", "second-violin-desk-")
+  all = List.filled_by(4096 * 4 / 5, number => "{prefix}{number}")
+  var names = Interner(seed: each(0, 7))
+  for name in all { _ = names.intern(name) }
+
+  expect 100 * all.count(name => names.guess(name) is not none) >= 95 * all.size
+}
+
 test "only the few calls that double a list allocate" {
   var names = Interner(), allocating_calls = 0
   for number in 0..5000 {
