@@ -19,4 +19,7 @@
 - Names are compared byte for byte, with no folding of case or Unicode forms. The empty name is a
   name like any other.
 - If a new name would pass both limits, the refusal names `max_names`.
+- Symbols sort by their numbers, and not by their names.
+- A copy of an interner knows the symbols that were made before it. Those that either makes later
+  belong to that one alone.
 - Names are never removed. To reclaim their memory, drop the interner.

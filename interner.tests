@@ -1,4 +1,5 @@
 import sim
+import tasks
 
 test "a name gets one symbol, which gives the name back" {
   var names = Interner()
@@ -23,7 +24,31 @@ test "symbols are 32-bit numbers that count up from 0" {
   expect names.symbol_at(each(-1, 3, 1 << 32)) is none
 }
 
+test "symbols are ordered by when their names were first seen" {
+  var names = Interner()
+  tenor = names.intern("tenor")
+  alto = names.intern("alto")
+  expect tenor < alto and [alto, tenor].sorted() == [tenor, alto]
+}
+
 const long_path = "parts/winds/second-movement/andante.score"
+
+test "a copy knows the symbols that were made before it, and then goes its own way" {
+  var names = Interner()
+  name = each("alto", "\\begin-crescendo", long_path)
+  symbol = names.intern(name)
+
+  var other = copy names
+  expect other.intern("tenor").number == 1 and names.find("tenor") is none
+  expect other.find(name) == symbol and other.name(symbol).utf8() == name
+}
+
+test "asking for the name of a number that isn't in use panics" {
+  var other = Interner()
+  foreign = other.intern("alto")
+  sim.allow_panics(1)
+  expect tasks.isolated(() => Interner().name(foreign).size) fails tasks.StopReport { .. }
+}
 
 test "only names of over 40 bytes go in the store, end to end and once each" {
   var names = Interner()
