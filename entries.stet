@@ -6,7 +6,7 @@
 // in the processor's cache, and 16 tags are compared at once. So a lookup goes straight to the
 // right entry, even in a table that's four-fifths full.
 //
-// The table is never given the byte store or the hash function, so growing can't reread a name.
+// The table is never given the byte store or the hash function, so growing can't rehash a name.
 
 part proofs/entries
 
