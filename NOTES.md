@@ -1,33 +1,38 @@
 # Notes
 
 ## Open questions
-- **What is "running out of room"?** It's taken to mean reaching the interner's limit on names or
-  on the bytes of its longer names. Both can be lowered by the caller. If the machine's memory
-  runs out first, as it will with the default limits, the program stops. The alternatives are lower
-  defaults, which would refuse some honest input, or asking `runtime.reserve` before growing, for
-  which every importer would have to trust the package with all of its rights.
-- **Should `max_store_size` count only the names that are in the store?** It counts every name of
-  over 15 bytes, as callers have always been told, though those of up to 40 sit in their entries.
-  So a name can be refused with `store_full` while the store itself is empty.
-- **Does it have to stay fast on hostile names by default?** The seed is 0 unless the caller passes
-  one, so anyone can write a 3 MB score that takes 19 s. The alternatives are to make `seed`
-  required, or to draw one, for which every importer would have to grant the package Random.
-- **Should a symbol from another interner be caught?** It's taken for the symbol that has the same
-  number here. Catching it would take a symbol of over 32 bits, or a lower limit on names.
+None.
 
 ## Rules that must always hold
-1. Two names get the same symbol exactly when they have the same bytes, even if their hashes collide.
-2. A symbol gives back its original name, however much the table has grown since.
-3. When there's no room for a name I'm told so, and every symbol that I have still works.
-4. A name is never refused while there's room for it, or if it's already there.
-5. Each name is stored once, with no allocation of its own, and growing never rereads the text.
-6. Twenty million tokens of a few hundred thousand names take seconds at most.
+A name is *held* from when it's stored until a rollback forgets it, and so is its symbol.
+
+1. Two held symbols are equal exactly when their names have the same bytes, even if hashes collide.
+2. A name that hasn't been forgotten keeps its symbol, is still found, and reads back the same,
+   whatever is interned, refused or rolled back, however the table grows, even if hashes collide.
+3. A forgotten symbol never comes to stand for a name again, and never equals a later symbol.
+4. When there's no room for a name I'm told so, and every held symbol still works.
+5. A name is refused only when it's new and there's no room for it.
+6. Rolling back gives back exactly the room that the forgotten names took. It never fails, and never
+   brings a name back.
+7. Each name is stored once, with no allocation of its own, and growing never rereads the text.
+8. Twenty million tokens of a few hundred thousand names take seconds at most.
 
 ## Other rules
 - Names are compared byte for byte, with no folding of case or Unicode forms. The empty name is a
   name like any other.
-- If a new name would pass both limits, the refusal names `max_names`.
+- Running out of room means reaching one of the interner's limits. If the machine's memory runs out
+  first, the program stops.
+- `max_store_size` counts every held name of over 15 bytes, wherever it's kept.
+- If a new name would pass several limits, the refusal is for the last symbol number
+  (4,294,967,295) first, then for `max_names`, and then for `max_store_size`.
+- A new name gets the number after the highest ever given. A refused name uses up no number.
+- Rolling back forgets the held names that were stored after the mark was taken. Marks never expire,
+  and can be used repeatedly and in any order.
+- Taking a mark is one step, and rolling back takes time in proportion to the names that it forgets.
+  Memory follows the most ever held at once. To hand it back to the system, drop the interner.
 - Symbols sort by their numbers, and not by their names.
-- A copy of an interner knows the symbols that were made before it. Those that either makes later
-  belong to that one alone.
-- Names are never removed. To reclaim their memory, drop the interner.
+- A copy of an interner knows the symbols and marks that were made before it. Those that either
+  makes later belong to that one alone, and each rolls back alone.
+- Another interner's symbol isn't caught: it's taken for the symbol that has the same number here.
+  Nor is its mark: rolling back to one forgets the names from the number that was next there.
+- The seed is optional, and 0 by default.
