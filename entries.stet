@@ -6,6 +6,9 @@
 // in the processor's cache, and 16 tags are compared at once. So a lookup goes straight to the
 // right entry, even in a table that's four-fifths full.
 //
+// On its way to a cell, a lookup passes only cells with lower numbers. So the last cell is on the
+// way to no other, and removing it moves nothing and leaves no tombstone.
+//
 // The table is never given the byte store or the hash function, so growing can't rehash a name.
 
 part proofs/entries
@@ -208,26 +211,46 @@ pub fn Table.add(edit self, cell: [u8; n], hash: u32, edit positions: List<u32>)
   positions.push(@place(Entry(cell, hash, u32(positions.size))))
 }
 
+// Removes the cell that has the last index in `positions`.
+pub fn Table.remove_last(edit self, edit positions: List<u32>) {
+  proved require @is_listed_in(positions) and @has(positions.size - 1, positions)
+  claim @size == old @size - 1 and positions == (old positions)[..old positions.size - 1]
+  claim @is_listed_in(positions)
+  claim @keeps(positions, old self, positions)
+
+  at = positions[positions.size - 1]
+  positions.truncate(positions.size - 1)
+  @tags[at] = vacant
+  if at < window { @tags[@entries.size + at] = vacant }
+  @size -= 1
+}
+
 fn Table.grow(edit self, edit positions: [u32]) {
   proved require @entries.size < 1 << 32 and @is_listed_in(positions)
   claim @is_listed_in(positions)
   claim @keeps(positions, old self, old positions)
   claim @size == old @size and @entries.size == 2 * old @entries.size
 
+  // Moving each run of entries from its start keeps the lower numbers first on every lookup's way.
+  // Position 0 may be in the middle of a run that goes round the table's end.
+  start = @first_vacancy(0)
   var larger = Table<n>.new(2 * @entries.size)
-  for at, entry in @entries {
-    invariant larger.entries.size == 2 * @entries.size and larger.size == used_count(@tags[..at])
+  for step in 0..@entries.size {
+    invariant larger.entries.size == 2 * @entries.size
 
-    // The entries before `at` have moved, and no other position has changed.
+    // The entries before this step have moved, and no other position has changed.
     invariant every number, was_at in old positions {
-      if was_at < at and @has(number, old positions) {
+      if @has(number, old positions) and distance(@entries.size, start, was_at) < step {
         larger.has(number, positions) and larger.entries[positions[number]] == @entries[was_at]
       } else {
         not larger.has(number, positions) and positions[number] == was_at
       }
     }
 
-    if @tags[at] != vacant { positions[entry.number()] = larger.place(entry) }
+    at = @wrap(start + step)
+    if @tags[at] != vacant {
+      positions[@entries[at].number()] = larger.place(@entries[at])
+    }
   }
 
   self = larger

@@ -60,3 +60,34 @@ test "a guess finds nearly every cell, even in a table that's about to grow" {
 
   expect table.entries.size == 4096 and 100 * hits >= 95 * hashes.size
 }
+
+fn expect_removal_keeps_the_rest(hashes: [u32]) {
+  var table = Table<4>.new(), positions = List<u32>()
+  for number, hash in hashes { table.add(numbered_cell(number), hash, edit positions) }
+
+  for kept in reverse 0..hashes.size {
+    table.remove_last(edit positions)
+    expect table.size == kept and positions.size == kept
+    for number, hash in hashes {
+      found = table.find(hash, cell => cell == numbered_cell(number))
+      expect if number < kept { found == u32(number) } else { found is none }
+    }
+  }
+
+  expect table.tags.all(tag => tag == vacant)
+}
+
+test "removing the last cell keeps the rest, whatever their hashes are" (hashes: List<u32>) {
+  expect_removal_keeps_the_rest(hashes)
+}
+
+test "removing the last cell keeps the rest of a run that went round the table's end as it grew" {
+  hash: u32 = each(0, 15, 0xffff_fff8, 0xffff_ffff)
+  expect_removal_keeps_the_rest(List.filled(each(12, 13, 26, 60), hash))
+}
+
+test "removing the last cell keeps the rest when runs merge at the table's end" (seed: u64) {
+  var rng = random.new(seed)
+  hashes = List.filled_by(60, _ => u32.wrap(16 * rng.below(8) + rng.between(-4, 2)))
+  expect_removal_keeps_the_rest(hashes)
+}
