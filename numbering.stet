@@ -1,0 +1,54 @@
+// Gives out symbol numbers, each once and in order, and keeps a list of those that are still held.
+// A number's index in that list is the number itself up to the first gap, so only those after it
+// are stored. Gaps take no memory, however many numbers they skip.
+
+// How many numbers there are to give out.
+pub const number_count = 1 << 32
+
+// The number that will be given next, or `number_count` once they've all been given.
+pub type NextNumber = Int where 0 <= it <= number_count
+
+pub type Numbering { before_gap: NextNumber, after_gap: List<u32>, pub readonly next: NextNumber }
+  claim @before_gap + @after_gap.size <= @next
+  claim every number in @after_gap { @before_gap < number < @next }
+  claim every at, number in @after_gap {
+    every earlier in 0..at { @after_gap[earlier] < number }
+  }
+
+pub fn Numbering.new() -> Numbering { Numbering { before_gap: 0, after_gap: [], next: 0 } }
+
+// How many numbers are held.
+pub fn Numbering.size(self) -> Size { @before_gap + @after_gap.size }
+
+pub inline fn Numbering.number_at(self, index: Size) -> u32 {
+  proved require index < @size()
+
+  if index < @before_gap { u32(index) } else { @after_gap[index - @before_gap] }
+}
+
+// Returns none if the number has been dropped, or hasn't been given yet.
+pub inline fn Numbering.index_of(self, number: u32) -> Size? {
+  if number < @before_gap { Size(number) } else { @search(number) }
+}
+
+fn Numbering.search(self, number: u32) -> Size? {
+  at = @after_gap.partition_point(held => held < number)
+  if @after_gap.get(at) == number { @before_gap + at } else { none }
+}
+
+// Gives out the next number, and holds it.
+pub inline fn Numbering.add(edit self) -> u32 {
+  require @next < number_count
+
+  number = u32(@next)
+  if number == @before_gap { @before_gap += 1 } else { @after_gap.push(number) }
+  @next += 1
+  number
+}
+
+// Drops the highest number that's held, for good.
+pub fn Numbering.remove_last(edit self) {
+  require @size() > 0
+
+  if @after_gap.pop() is none { @before_gap -= 1 }
+}
