@@ -12,6 +12,7 @@ part proofs/interner
 import ./cell { ShortCell, holds_medium, is_medium, is_short, long_name }
 import ./entries { Table }
 import ./hasher { Hasher }
+import ./numbering { Numbering }
 
 // Stands for a name. An interner numbers its symbols from 0, in the order that it first sees their
 // names, so `number` can index a list of your own.
@@ -38,10 +39,12 @@ Full is Shown {
   }
 }
 
-// There's a table for each kind of cell, and `store` has the long names end to end. By a symbol's
-// number, `sizes` says which table has its name, and `positions` says where. A size of 255 stands
-// for any larger one too. `store_size` counts the bytes of medium names as well as long ones.
-// `names` is the plain list that all this stands for. Only proofs have it.
+// `names` is the plain list that all this stands for, oldest first. Only proofs have it. The tables
+// know a name by its index in that list, and `numbering` goes between that and its symbol's number.
+//
+// There's a table for each kind of cell, and `store` has the long names end to end. By a name's
+// index, `sizes` says which table has it, and `positions` says where. A size of 255 stands for any
+// larger one too. `store_size` counts the bytes of medium names as well as long ones.
 pub type Interner {
   shorts: Table<cell.short_cell_size>,
   mediums: Table<cell.medium_cell_size>,
@@ -49,6 +52,7 @@ pub type Interner {
   store: List<u8>,
   sizes: List<u8>,
   positions: List<u32>,
+  numbering: Numbering,
   store_size: Size,
   hasher: Hasher,
   pub readonly max_names: NameCount,
@@ -57,35 +61,36 @@ pub type Interner {
 }
   claim @positions.size <= @max_names and @store.size <= @store_size <= @max_store_size
   // Every entry belongs to a symbol.
+  claim @numbering.size() == @positions.size
   claim @shorts.size + @mediums.size + @longs.size == @positions.size
   claim @shorts.is_listed_in(@positions)
   claim @mediums.is_listed_in(@positions)
   claim @longs.is_listed_in(@positions)
   // Each symbol has an entry in the table for its size, and in no other.
   claim @sizes.size == @positions.size
-  claim every number, size in @sizes {
-    @shorts.has(number, @positions) == (size <= cell.max_short_size)
-      and @mediums.has(number, @positions) == (cell.max_short_size < size <= cell.max_medium_size)
-      and @longs.has(number, @positions) == (size > cell.max_medium_size)
+  claim every index, size in @sizes {
+    @shorts.has(index, @positions) == (size <= cell.max_short_size)
+      and @mediums.has(index, @positions) == (cell.max_short_size < size <= cell.max_medium_size)
+      and @longs.has(index, @positions) == (size > cell.max_medium_size)
   }
   // That entry has the symbol's name and its hash, and no two symbols have the same name.
   claim @names.size == @positions.size
-  claim every number, name in @names { @sizes[number] == min(name.size, 255) }
-  claim every number, name in @names {
-    if name.size <= cell.max_short_size { has_short(@shorts, @positions[number], name, @hasher) }
+  claim every index, name in @names { @sizes[index] == min(name.size, 255) }
+  claim every index, name in @names {
+    if name.size <= cell.max_short_size { has_short(@shorts, @positions[index], name, @hasher) }
   }
-  claim every number, name in @names {
+  claim every index, name in @names {
     if cell.max_short_size < name.size <= cell.max_medium_size {
-      has_medium(@mediums, @positions[number], name, @hasher)
+      has_medium(@mediums, @positions[index], name, @hasher)
     }
   }
-  claim every number, name in @names {
+  claim every index, name in @names {
     if name.size > cell.max_medium_size {
-      has_long(@longs, @positions[number], name, @hasher, @store)
+      has_long(@longs, @positions[index], name, @hasher, @store)
     }
   }
-  claim every number, name in @names {
-    every earlier in 0..number { @names[earlier] != name }
+  claim every index, name in @names {
+    every earlier in 0..index { @names[earlier] != name }
   }
   // The store has each long name once, and nothing else.
   claim @store == @names.flat_map(name => if name.size > 40 { name } else { [] })
@@ -105,7 +110,7 @@ pub fn Interner.new(
   seed: u64 = 0,
 ) -> Interner {
   claim never panics
-  claim result.size() == 0 and result.store_size() == 0
+  claim result.size() == 0 and result.store_size() == 0 and result.next_number() == 0
   claim result.max_names == max_names and result.max_store_size == max_store_size
 
   Interner {
@@ -115,6 +120,7 @@ pub fn Interner.new(
     store: [],
     sizes: [],
     positions: [],
+    numbering: Numbering(),
     store_size: 0,
     hasher: Hasher.new(seed),
     max_names,
@@ -130,8 +136,8 @@ pub inline fn Interner.intern(edit self, name: [u8]) -> Symbol fails Full {
   claim terminates
 
   // The symbol gives back this name, and every earlier symbol keeps its own.
-  claim if succeeds { result.number < @size() and @name(result) == name }
-  claim (old self).names().is_prefix_of(@names())
+  claim if succeeds { @holds(result) and @name(result) == name }
+  claim @starts_with(old self)
 
   claim fails == ((old self).find(name) is none and not (old self).has_room_for(name))
   claim if fails { identical(self, old self) }
@@ -147,7 +153,9 @@ pub inline fn Interner.intern(edit self, name: [u8]) -> Symbol fails Full {
 
   // A new name never gets a symbol that was given out before.
   claim if (old self).find(name) is none and succeeds {
-    result.number == (old self).size() and @size() == (old self).size() + 1
+    result.number == (old self).next_number()
+      and @next_number() == result.number + 1
+      and @size() == (old self).size() + 1
   }
 
   // Every new name of over 15 bytes counts toward the limit, whether or not it goes in the store.
@@ -164,15 +172,15 @@ pub inline fn Interner.find(self, name: [u8]) -> Symbol? {
   claim never panics
   claim terminates
   claim (result is none) == not @names().has(name)
-  claim if result is some(symbol) { symbol.number < @size() and @name(symbol) == name }
+  claim if result is some(symbol) { @holds(symbol) and @name(symbol) == name }
 
-  Symbol { number: try (@guess(name) else @search(name)) }
+  Symbol { number: @numbering.number_at(try (@guess(name) else @search(name))) }
 }
 
 // Finds nearly every token that's been seen before. It's all that's inlined into a caller's loop,
 // since the fewer instructions a token takes, the more tokens can wait for memory at the same time.
 inline fn Interner.guess(self, name: [u8]) -> u32? {
-  claim if result is some(number) { number < @size() and @names[number] == name }
+  claim if result is some(index) { index < @size() and @names[index] == name }
 
   if is_short(name) {
     wanted = ShortCell.of(name)
@@ -185,7 +193,7 @@ inline fn Interner.guess(self, name: [u8]) -> u32? {
 }
 
 fn Interner.search(self, name: [u8]) -> u32? {
-  claim if result is some(number) { number < @size() and @names[number] == name }
+  claim if result is some(index) { index < @size() and @names[index] == name }
   claim if result is none {
     every known in @names { known != name }
   }
@@ -208,25 +216,47 @@ fn Interner.search(self, name: [u8]) -> u32? {
 
 // Borrows the name that a symbol stands for. To get it as text, call `utf8()` on the result.
 pub fn Interner.name(self, symbol: Symbol) -> [u8] {
-  require symbol.number < @size()
+  require @holds(symbol)
   claim never allocates
   claim never panics
-  claim result == @names()[symbol.number]
+  claim every index, name in @names() {
+    if @number_at(index) == symbol.number { result == name }
+  }
 
-  size = @sizes[symbol.number]
-  position = @positions[symbol.number]
+  index = @numbering.index_of(symbol.number) else never
+  size = @sizes[index]
+  position = @positions[index]
   if size <= cell.max_short_size { return cell.short_name(@shorts.cell(position), size) }
   if size <= cell.max_medium_size { return @mediums.cell(position)[..size] }
   long_name(@longs.cell(position), @store)
 }
 
+// Whether a symbol stands for a name here.
+pub inline fn Interner.holds(self, symbol: Symbol) -> Bool {
+  claim never allocates
+  claim never panics
+  claim result == @has_number(symbol.number)
+
+  @numbering.index_of(symbol.number) is not none
+}
+
 // Returns the symbol with this number, or none if there isn't one yet.
 pub fn Interner.symbol_at(self, number: Int) -> Symbol? {
   claim never panics
-  claim (result is not none) == (0 <= number < @size())
+  claim (result is not none) == @has_number(number)
   claim if result is some(symbol) { symbol.number == number }
 
-  if 0 <= number < @size() { Symbol { number: u32(number) } } else { none }
+  symbol = Symbol { number: try u32.of(number) }
+  if @holds(symbol) { symbol } else { none }
+}
+
+// Lists the symbols that are held, in order of number.
+pub fn Interner.symbols(self) -> List<Symbol> {
+  claim never panics
+  claim result.size == @size()
+  claim every index, symbol in result { symbol.number == @number_at(index) }
+
+  List.filled_by(@size(), index => Symbol { number: @numbering.number_at(index) })
 }
 
 // The number of distinct names.
@@ -245,8 +275,7 @@ fn Interner.add(edit self, name: [u8]) -> Symbol {
   proved require not @names.has(name)
   claim if succeeds { @names == old @names + [name] }
 
-  number = u32(@size())
-  if number >= @max_names { fail Full.too_many_names(@max_names) }
+  if @size() >= @max_names { fail Full.too_many_names(@max_names) }
   if not is_short(name) {
     if name.size > @max_store_size - @store_size { fail Full.store_full(@max_store_size) }
     @store_size += name.size
@@ -265,11 +294,31 @@ fn Interner.add(edit self, name: [u8]) -> Symbol {
 
   @sizes.push(u8(min(name.size, 255)))
   @names = proof_only(@names + [name])
-  Symbol { number }
+  Symbol { number: @numbering.add() }
 }
 
-// The names that have been interned, each at its symbol's number.
+// The names that are held, oldest first.
 pub spec fn Interner.names(self) -> [List<u8>] { @names }
+
+// The number of the symbol for `names()[index]`.
+pub spec fn Interner.number_at(self, index: Size) -> u32 {
+  require index < @size()
+
+  @numbering.number_at(index)
+}
+
+pub spec fn Interner.has_number(self, number: Int) -> Bool {
+  any index in 0..@size() { @number_at(index) == number }
+}
+
+// The number after the highest ever given.
+pub spec fn Interner.next_number(self) -> Int { @numbering.next }
+
+// Whether this interner's oldest names are all of the other's, with the same symbols.
+pub spec fn Interner.starts_with(self, other: Interner) -> Bool {
+  other.names().is_prefix_of(@names())
+    and every index in 0..other.size() { @number_at(index) == other.number_at(index) }
+}
 
 // Whether a new name would leave the interner within its limits.
 pub spec fn Interner.has_room_for(self, name: [u8]) -> Bool {

@@ -24,6 +24,14 @@ test "symbols are 32-bit numbers that count up from 0" {
   expect names.symbol_at(each(-1, 3, 1 << 32)) is none
 }
 
+test "the symbols that are held can be listed" {
+  var names = Interner()
+  expect names.symbols().is_empty()
+  symbols = ["tenor", "alto", "tenor"].map(name => names.intern(name))
+  expect names.symbols() == symbols[..2] and symbols.all(symbol => names.holds(symbol))
+  expect not names.holds(Symbol { number: 2 })
+}
+
 test "symbols are ordered by when their names were first seen" {
   var names = Interner()
   tenor = names.intern("tenor")
