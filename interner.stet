@@ -14,13 +14,17 @@ import ./entries { Table }
 import ./hasher { Hasher }
 import ./numbering { Numbering }
 
-// Stands for a name. An interner numbers its symbols from 0, in the order that it first sees their
-// names, so `number` can index a list of your own.
+// Stands for a name, until a rollback forgets it. An interner numbers its symbols from 0, in the
+// order that it stores their names, and never gives a number twice. So `number` can index a list of
+// your own, but rolling back leaves gaps.
 //
 // Careful: nothing ties a symbol to its interner, so use it only with the one that it came from.
 pub type Symbol { pub readonly number: u32 }
 
 pub Symbol is Equal, Ordered
+
+// A moment to roll back to. The names that are stored after it get `next_number` or a higher one.
+pub type Mark { next_number: numbering.NextNumber }
 
 // The most names that any interner can hold, which is 2^31.
 pub const most_names = entries.max_size
@@ -166,7 +170,7 @@ pub inline fn Interner.intern(edit self, name: [u8]) -> Symbol fails Full {
   @find(name) else { @add(name) }
 }
 
-// Returns the symbol for a name, or none if it hasn't been interned.
+// Returns the symbol for a name, or none if it hasn't been interned, or has been forgotten.
 pub inline fn Interner.find(self, name: [u8]) -> Symbol? {
   claim never allocates
   claim never panics
@@ -215,6 +219,7 @@ fn Interner.search(self, name: [u8]) -> u32? {
 }
 
 // Borrows the name that a symbol stands for. To get it as text, call `utf8()` on the result.
+// It panics if the symbol has been forgotten.
 pub fn Interner.name(self, symbol: Symbol) -> [u8] {
   require @holds(symbol)
   claim never allocates
@@ -231,7 +236,7 @@ pub fn Interner.name(self, symbol: Symbol) -> [u8] {
   long_name(@longs.cell(position), @store)
 }
 
-// Whether a symbol stands for a name here.
+// Whether a symbol still stands for a name. Once it's been forgotten, it never does again.
 pub inline fn Interner.holds(self, symbol: Symbol) -> Bool {
   claim never allocates
   claim never panics
@@ -240,7 +245,7 @@ pub inline fn Interner.holds(self, symbol: Symbol) -> Bool {
   @numbering.index_of(symbol.number) is not none
 }
 
-// Returns the symbol with this number, or none if there isn't one yet.
+// Returns the symbol with this number, or none if there isn't one yet, or it's been forgotten.
 pub fn Interner.symbol_at(self, number: Int) -> Symbol? {
   claim never panics
   claim (result is not none) == @has_number(number)
@@ -259,15 +264,51 @@ pub fn Interner.symbols(self) -> List<Symbol> {
   List.filled_by(@size(), index => Symbol { number: @numbering.number_at(index) })
 }
 
-// The number of distinct names.
+// Marks this moment, for `roll_back`. A mark never expires, and can be used any number of times.
+pub fn Interner.mark(self) -> Mark {
+  claim never allocates
+  claim never panics
+  claim result.next_number() == @next_number()
+  claim every index in 0..@size() { @number_at(index) < result.next_number() }
+
+  Mark { next_number: @numbering.next }
+}
+
+// Forgets every name that was stored after the mark was taken, and returns how many it forgot. It
+// takes time in proportion to that. Later names reuse their room, but never their numbers.
+pub fn Interner.roll_back(edit self, mark: Mark) -> ignorable Size {
+  claim never allocates
+  claim never panics
+  claim terminates
+
+  // Just the names from before the mark stay, and they keep their symbols.
+  claim (old self).starts_with(self)
+  claim every index in 0..(old self).size() {
+    (index < @size()) == ((old self).number_at(index) < mark.next_number())
+  }
+
+  claim result == (old self).size() - @size()
+  claim @next_number() == (old self).next_number()
+  claim @max_names == old @max_names and @max_store_size == old @max_store_size
+
+  size_before = @size()
+  while @size() > 0 and @numbering.number_at(@size() - 1) >= mark.next_number { @forget_last() }
+  size_before - @size()
+}
+
+// The number of names that are held.
 pub fn Interner.size(self) -> Size {
   claim result == @names().size
 
   @positions.size
 }
 
-// The total size of the names that are longer than 15 bytes, which `max_store_size` limits.
-pub fn Interner.store_size(self) -> Size { @store_size }
+// The total size of the held names that are longer than 15 bytes, which `max_store_size` limits.
+pub fn Interner.store_size(self) -> Size {
+  claim result == @names().sum(name => if name.size > 15 { name.size } else { 0 })
+
+  @store_size
+}
 
 // Stores a name that isn't there yet. It hashes the name again, which keeps `find` lean for the
 // great majority of tokens, which never get here.
@@ -297,6 +338,31 @@ fn Interner.add(edit self, name: [u8]) -> Symbol {
   Symbol { number: @numbering.add() }
 }
 
+// Undoes `add` for the newest name, except that its number stays used.
+fn Interner.forget_last(edit self) {
+  require @size() > 0
+  claim @size() == (old self).size() - 1 and (old self).starts_with(self)
+
+  last = @size() - 1
+  size = @sizes[last]
+  if size <= cell.max_short_size {
+    @shorts.remove_last(edit @positions)
+  } else if size <= cell.max_medium_size {
+    @store_size -= size
+    @mediums.remove_last(edit @positions)
+  } else {
+    // The newest long name is at the store's end.
+    long_size = long_name(@longs.cell(@positions[last]), @store).size
+    @store_size -= long_size
+    @store.truncate(@store.size - long_size)
+    @longs.remove_last(edit @positions)
+  }
+
+  @sizes.truncate(last)
+  @numbering.remove_last()
+  @names = proof_only(@names[..last])
+}
+
 // The names that are held, oldest first.
 pub spec fn Interner.names(self) -> [List<u8>] { @names }
 
@@ -313,6 +379,9 @@ pub spec fn Interner.has_number(self, number: Int) -> Bool {
 
 // The number after the highest ever given.
 pub spec fn Interner.next_number(self) -> Int { @numbering.next }
+
+// The number that was next when the mark was taken.
+pub spec fn Mark.next_number(self) -> Int { @next_number }
 
 // Whether this interner's oldest names are all of the other's, with the same symbols.
 pub spec fn Interner.starts_with(self, other: Interner) -> Bool {

@@ -149,6 +149,19 @@ test "symbols keep their names as the table grows" {
   }
 }
 
+test "rolling back keeps the older names when all hashes collide and the tables have grown" {
+  var names = Interner()
+  names.make_all_hashes_collide()
+  kept = List.filled_by(20, number => names.intern(voice_name(number)))
+  mark = names.mark()
+  store_before = copy names.store
+  for number in 20..200 { _ = names.intern(voice_name(number)) }
+
+  expect names.roll_back(mark) == 180 and names.store == store_before
+  for number in 0..200 { expect names.find(voice_name(number)) == kept.get(number) }
+  for number, symbol in kept { expect names.name(symbol).utf8() == voice_name(number) }
+}
+
 // A guess that misses only costs time, so no claim or answer would show it.
 test "a guess finds nearly every short or medium name, even in a table that's about to grow" {
   prefix = each("voice", "second-violin-desk-")
