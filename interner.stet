@@ -31,14 +31,16 @@ pub const most_names = entries.max_size
 
 pub type NameCount = Int where 0 <= it <= most_names
 
-// Says which limit a new name would have passed, and what that limit is.
-pub type Full = too_many_names(NameCount) | store_full(Size)
+// Says which limit a new name would have passed, and what that limit is. Rolling back can cure the
+// first two, but not `out_of_numbers`, which means that the number 4,294,967,295 has been given.
+pub type Full = too_many_names(NameCount) | store_full(Size) | out_of_numbers
 
 Full is Shown {
   fn text(self) -> Text {
     match self {
       :too_many_names(limit) => "no room for another name: max_names is {limit}"
       :store_full(limit) => "no room for a name this long: max_store_size is {limit}"
+      :out_of_numbers => "no room for another name: every symbol number has been used"
     }
   }
 }
@@ -147,7 +149,8 @@ pub inline fn Interner.intern(edit self, name: [u8]) -> Symbol fails Full {
   claim if fails { identical(self, old self) }
   claim @max_names == old @max_names and @max_store_size == old @max_store_size
 
-  // A refusal gives the limit that was reached, which is `max_names` if both were.
+  // A refusal gives the limit that was reached. The last number comes first, and then `max_names`.
+  claim if fails { (fails :out_of_numbers) == (@next_number() > 4_294_967_295) }
   claim if fails :too_many_names(limit) { limit == @max_names and @size() == limit }
   claim if fails :store_full(limit) { limit == @max_store_size and @size() < @max_names }
 
@@ -316,6 +319,7 @@ fn Interner.add(edit self, name: [u8]) -> Symbol {
   proved require not @names.has(name)
   claim if succeeds { @names == old @names + [name] }
 
+  if @numbering.next == numbering.number_count { fail Full.out_of_numbers }
   if @size() >= @max_names { fail Full.too_many_names(@max_names) }
   if not is_short(name) {
     if name.size > @max_store_size - @store_size { fail Full.store_full(@max_store_size) }
@@ -391,5 +395,7 @@ pub spec fn Interner.starts_with(self, other: Interner) -> Bool {
 
 // Whether a new name would leave the interner within its limits.
 pub spec fn Interner.has_room_for(self, name: [u8]) -> Bool {
-  @size() + 1 <= @max_names and (name.size <= 15 or @store_size() + name.size <= @max_store_size)
+  @next_number() <= 4_294_967_295
+    and @size() + 1 <= @max_names
+    and (name.size <= 15 or @store_size() + name.size <= @max_store_size)
 }

@@ -215,6 +215,29 @@ test "an interner with no room refuses even the empty name" {
   expect names.intern("") fails :too_many_names(0)
 }
 
+test "once the last number has been given, every new name is refused, even after a rollback" {
+  var names = Interner()
+  a = names.intern("a")
+  numbering.skip_to(edit names.numbering, 4_294_967_295)
+  mark = names.mark()
+  b = names.intern("b")
+  expect b.number == 4_294_967_295 and names.name(b).utf8() == "b"
+  expect names.intern("c") fails :out_of_numbers
+  expect names.intern("a") == a and names.intern("b") == b
+
+  expect names.roll_back(names.mark()) == 0 and names.symbol_at(4_294_967_295) == b
+  expect names.roll_back(mark) == 1
+  expect names.intern("b") fails :out_of_numbers
+  expect names.name(a).utf8() == "a" and names.symbols() == [a]
+}
+
+test "running out of numbers comes ahead of the other refusals" {
+  var names = Interner(max_names: each(1, 2), max_store_size: each(41, 100))
+  numbering.skip_to(edit names.numbering, 4_294_967_295)
+  _ = names.intern(long_path)
+  expect names.intern(long_path + "2") fails :out_of_numbers
+}
+
 test "the limits are as high as they can be, unless they're given" {
   expect Interner().max_names == 1 << 31 and Interner().max_store_size == Size.max_items()
 }
@@ -222,6 +245,7 @@ test "the limits are as high as they can be, unless they're given" {
 test "a refusal names the limit" {
   expect "{Full.too_many_names(2)}" == "no room for another name: max_names is 2"
   expect "{Full.store_full(32)}" == "no room for a name this long: max_store_size is 32"
+  expect "{Full.out_of_numbers}" == "no room for another name: every symbol number has been used"
 }
 
 test "the seed that an interner is given affects its hashes" {

@@ -1,3 +1,10 @@
+// Leaves a numbering as it would be if every number up to `next` had been given and dropped.
+pub fn skip_to(edit numbering: Numbering, next: NextNumber) {
+  require next >= numbering.next
+
+  numbering.next = next
+}
+
 type Step = add | remove_last
 
 test "it agrees with a plain list of numbers" (steps: List<Step>) {
