@@ -1,26 +1,45 @@
 // Compares the interner, as its users see it, with a list that's searched from the start.
 
-import interner { Full, Interner }
+import interner { Full, Interner, Mark, Symbol }
 import random
 import ../bench/score { make_score }
 
-type Model { names: List<List<u8>> = [], max_names: Int, max_store_size: Int }
+// `marks_before` counts the marks that had been taken when the name was stored.
+type Held { name: List<u8>, number: Int, marks_before: Int }
 
-fn Model.find(self, name: [u8]) -> Int? { @names.find_where(known => known == name) }
+type Model {
+  held: List<Held> = [],
+  highest_given: Int = -1,
+  marks_taken: Int = 0,
+  max_names: Int,
+  max_store_size: Int,
+}
 
-fn Model.store_size(self) -> Int { @names.filter(name => name.size > 15).sum(name => name.size) }
+fn Model.find(self, name: [u8]) -> Int? { @held.first_where(known => known.name == name)?.number }
+
+fn Model.store_size(self) -> Int {
+  @held.map(known => known.name.size).filter(size => size > 15).sum()
+}
 
 type Answer = symbol(Int) | refused(Full)
 
 fn Model.intern(edit self, name: [u8]) -> Answer {
   if @find(name) is some(number) { return :symbol(number) }
-  if @names.size == @max_names { return :refused(:too_many_names(@max_names)) }
+  if @held.size == @max_names { return :refused(:too_many_names(@max_names)) }
   if name.size > 15 and @store_size() + name.size > @max_store_size {
     return :refused(:store_full(@max_store_size))
   }
 
-  @names.push(copy name)
-  :symbol(@names.size - 1)
+  @highest_given += 1
+  @held.push(Held { name: copy name, number: @highest_given, marks_before: @marks_taken })
+  :symbol(@highest_given)
+}
+
+// Marks are counted from 0, in the order that they were taken.
+fn Model.roll_back(edit self, mark: Int) -> Int {
+  size_before = @held.size
+  @held.retain(known => known.marks_before <= mark)
+  size_before - @held.size
 }
 
 fn answer(edit names: Interner, name: [u8]) -> Answer {
@@ -28,17 +47,25 @@ fn answer(edit names: Interner, name: [u8]) -> Answer {
   :symbol(symbol.number)
 }
 
+fn expect_same_answer(edit names: Interner, edit model: Model, token: [u8]) {
+  expect names.find(token).map(symbol => Int(symbol.number)) == model.find(token)
+  expect answer(edit names, token) == model.intern(token)
+  expect names.size() == model.held.size and names.store_size() == model.store_size()
+}
+
+fn expect_same_names(names: Interner, model: Model) {
+  expect names.size() == model.held.size and names.store_size() == model.store_size()
+  expect names.symbols().map(symbol => Int(symbol.number)) == model.held.map(known => known.number)
+  for known in model.held {
+    symbol = names.symbol_at(known.number) else panic("no symbol {known.number}")
+    expect names.name(symbol) == known.name and names.find(known.name) == symbol
+  }
+}
+
 fn expect_agreement(tokens: [List<u8>], max_names: u16, max_store_size: u16, seed: u64) {
   var names = Interner(max_names, max_store_size, seed), model = Model { max_names, max_store_size }
-  for token in tokens {
-    expect names.find(token).map(symbol => Int(symbol.number)) == model.find(token)
-    expect answer(edit names, token) == model.intern(token)
-    expect names.size() == model.names.size and names.store_size() == model.store_size()
-  }
-
-  for number, name in model.names {
-    expect names.symbol_at(number) is some(symbol) and names.name(symbol) == name
-  }
+  for token in tokens { expect_same_answer(edit names, edit model, token) }
+  expect_same_names(names, model)
 }
 
 test "it agrees with a list on any bytes" (tokens: List<List<u8>>, seed: u64) {
@@ -75,4 +102,51 @@ test "it agrees with a list on a made-up score" {
 test "it agrees with a list on names of every size up to 300 bytes" {
   tokens = List.filled_by(301, size => List.filled_by(size, at => u8.wrap(at)))
   expect_agreement(tokens + tokens, u16.max_value(), u16.max_value(), 0)
+}
+
+// `roll_back` counts back from the newest mark.
+type Step = intern(List<u8>) | mark | roll_back(u8)
+
+fn expect_agreement_on_steps(steps: [Step], max_names: u16, max_store_size: u16, seed: u64) {
+  var names = Interner(max_names, max_store_size, seed)
+  var model = Model { max_names, max_store_size, marks_taken: 1 }
+  var marks: List<Mark> = [names.mark()], given = Set<Symbol>()
+  for step in steps {
+    match step {
+      :intern(token) => expect_same_answer(edit names, edit model, token)
+      :mark => {
+        marks.push(names.mark())
+        model.marks_taken += 1
+      }
+      :roll_back(age) => {
+        given.extend(names.symbols())
+        at = marks.size - 1 - age % marks.size
+        expect names.roll_back(marks[at]) == model.roll_back(at)
+        expect_same_names(names, model)
+      }
+    }
+  }
+
+  expect_same_names(names, model)
+  for symbol in given {
+    is_held = model.held.any(known => known.number == symbol.number)
+    expect names.holds(symbol) == is_held
+    expect (names.symbol_at(symbol.number) == symbol) == is_held
+  }
+}
+
+test "it agrees with a list on any marks and rollbacks" (steps: List<Step>, seed: u64) {
+  expect_agreement_on_steps(steps + steps, u16.max_value(), u16.max_value(), seed)
+}
+
+// Forgotten names often come again, and the tables grow between a mark and its use.
+test "it agrees with a list as room runs out and is given back" (max_names: u8, seed: u64) {
+  var rng = random.new(seed)
+  steps = List.filled_by(300, _ => match rng.below(30) {
+    0 | 1 => Step.mark
+    2 => Step.roll_back(u8(rng.below(4)))
+    else => Step.intern(List.filled(rng.below(70), u8(rng.between('a', 'c'))))
+  })
+
+  expect_agreement_on_steps(steps, max_names, u16(rng.below(4096)), seed)
 }
