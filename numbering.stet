@@ -32,6 +32,13 @@ pub inline fn Numbering.index_of(self, number: u32) -> Size? {
 }
 
 fn Numbering.search(self, number: u32) -> Size? {
+  // A library's numbers usually follow on from the first, and the latest score's lead up to the
+  // last.
+  from_first = Int(number) - try @after_gap.first()
+  if @after_gap.get(from_first) == number { return @before_gap + from_first }
+  from_last = @after_gap.size - 1 + number - try @after_gap.last()
+  if @after_gap.get(from_last) == number { return @before_gap + from_last }
+
   at = @after_gap.partition_point(held => held < number)
   if @after_gap.get(at) == number { @before_gap + at } else { none }
 }
