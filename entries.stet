@@ -54,6 +54,14 @@ pub type Table<n> { tags: List<u8>, entries: List<Entry<n>>, pub readonly size: 
     @tags[at] == vacant
       or is_reached(@tags, @entries.size, wrapped(@entries.size, entry.hash()), at)
   }
+  // On its way there, it passes only entries with lower numbers.
+  claim every at, entry in @entries {
+    every passed in 0..@entries.size {
+      if @tags[at] != vacant and is_on_way(@entries.size, entry.hash(), passed, at) {
+        @entries[passed].number() < entry.number()
+      }
+    }
+  }
 
 // Whether the cell with this number is in this table, where `positions` says that it is.
 pub spec fn Table.has(self, number: Int, positions: [u32]) -> Bool {
@@ -237,6 +245,8 @@ fn Table.grow(edit self, edit positions: [u32]) {
   var larger = Table<n>.new(2 * @entries.size)
   for step in 0..@entries.size {
     invariant larger.entries.size == 2 * @entries.size
+    invariant larger.size == used_count_from(@tags[..@entries.size], start, step)
+    invariant @has_moved_none_on(larger, old positions, start, step)
 
     // The entries before this step have moved, and no other position has changed.
     invariant every number, was_at in old positions {
@@ -249,6 +259,7 @@ fn Table.grow(edit self, edit positions: [u32]) {
 
     at = @wrap(start + step)
     if @tags[at] != vacant {
+      proof @moves_in_order(larger, old positions, start, at)
       positions[@entries[at].number()] = larger.place(@entries[at])
     }
   }
@@ -258,7 +269,16 @@ fn Table.grow(edit self, edit positions: [u32]) {
 
 // Puts an entry where `find` will come to it, and returns its position.
 inline fn Table.place(edit self, entry: Entry<n>) -> u32 {
+  spec home = wrapped(old @entries.size, entry.hash())
+
   proved require @size < 4 * @entries.size / 5
+  proved require every at in 0..@entries.size {
+    if @is_used(at) and is_reached(@tags, @entries.size, home, at) {
+      @number_at(at) < entry.number()
+    }
+  }
+
+  claim is_reached(old @tags, @entries.size, home, result)
   claim @size == old @size + 1 and @entries.size == old @entries.size
   claim @is_used(result) and not (old self).is_used(result) and @entries[result] == entry
   claim every other in 0..@entries.size {

@@ -98,7 +98,14 @@ pub type Interner {
   claim every index, name in @names {
     every earlier in 0..index { @names[earlier] != name }
   }
-  // The store has each long name once, and nothing else.
+  // The store has each long name once, oldest first, and nothing else.
+  claim every index, size in @sizes {
+    every earlier in 0..index {
+      if size > cell.max_medium_size and @sizes[earlier] > cell.max_medium_size {
+        is_stored_before(@longs, @positions[earlier], @positions[index])
+      }
+    }
+  }
   claim @store == @names.flat_map(name => if name.size > 40 { name } else { [] })
   claim @store_size == @names.sum(name => if name.size > 15 { name.size } else { 0 })
 
@@ -348,6 +355,8 @@ fn Interner.forget_last(edit self) {
   claim @size() == (old self).size() - 1 and (old self).starts_with(self)
 
   last = @size() - 1
+  prove @names == @names[..last] + [@names[last]]
+  proof store_is_counted(@names[..last])
   size = @sizes[last]
   if size <= cell.max_short_size {
     @shorts.remove_last(edit @positions)

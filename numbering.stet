@@ -28,10 +28,21 @@ pub inline fn Numbering.number_at(self, index: Size) -> u32 {
 
 // Returns none if the number has been dropped, or hasn't been given yet.
 pub inline fn Numbering.index_of(self, number: u32) -> Size? {
+  claim if result is some(index) { index < @size() and @number_at(index) == number }
+  claim every index in 0..@size() {
+    if @number_at(index) == number { result == index }
+  }
+
   if number < @before_gap { Size(number) } else { @search(number) }
 }
 
 fn Numbering.search(self, number: u32) -> Size? {
+  claim if result is some(index) {
+    @before_gap <= index < @size() and @after_gap[index - @before_gap] == number
+  }
+
+  claim if result is none { not @after_gap.has(number) }
+
   // A library's numbers usually follow on from the first, and the latest score's lead up to the
   // last.
   from_first = Int(number) - try @after_gap.first()
@@ -46,6 +57,9 @@ fn Numbering.search(self, number: u32) -> Size? {
 // Gives out the next number, and holds it.
 pub inline fn Numbering.add(edit self) -> u32 {
   require @next < number_count
+  claim result == old @next and @next == result + 1
+  claim @size() == (old self).size() + 1 and @number_at(@size() - 1) == result
+  claim every index in 0..(old self).size() { @number_at(index) == (old self).number_at(index) }
 
   number = u32(@next)
   if number == @before_gap { @before_gap += 1 } else { @after_gap.push(number) }
@@ -56,6 +70,8 @@ pub inline fn Numbering.add(edit self) -> u32 {
 // Drops the highest number that's held, for good.
 pub fn Numbering.remove_last(edit self) {
   require @size() > 0
+  claim @size() == (old self).size() - 1 and @next == old @next
+  claim every index in 0..@size() { @number_at(index) == (old self).number_at(index) }
 
   if @after_gap.pop() is none { @before_gap -= 1 }
 }

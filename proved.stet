@@ -40,7 +40,7 @@ pub fn is_still_known(edit names: Interner, name: [u8], later: [List<u8>]) -> Bo
 }
 
 fn intern_those_that_fit(edit names: Interner, tokens: [List<u8>]) {
-  claim (old names).names().is_prefix_of(names.names())
+  claim names.starts_with(old names)
 
   for token in tokens {
     _ = names.intern(token) catch _ { continue }

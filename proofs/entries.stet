@@ -31,6 +31,23 @@ spec fn distance(capacity: Int, from: Int, to: Int) -> Int {
 
 spec fn used_count(tags: [u8]) -> Int { tags.count(tag => tag != vacant) }
 
+// The count for the `length` positions that begin at `start`, going round the end if need be.
+spec fn used_count_from(tags: [u8], start: Size, length: Size) -> Int {
+  require start < tags.size, length <= tags.size
+
+  if start + length <= tags.size {
+    used_count(tags[start..start + length])
+  } else {
+    used_count(tags[start..]) + used_count(tags[..start + length - tags.size])
+  }
+}
+
+// Whether a lookup for this hash comes to `passed` before it comes to `at`.
+spec fn is_on_way(capacity: Size, hash: u32, passed: Int, at: Int) -> Bool {
+  home = wrapped(capacity, hash)
+  distance(capacity, home, passed) < distance(capacity, home, at)
+}
+
 // Whether there's no vacancy among the `length` positions that begin at `home`.
 spec fn is_run(tags: [u8], capacity: Int, home: Int, length: Int) -> Bool {
   capacity <= tags.size and every at in 0..capacity {
@@ -62,6 +79,77 @@ proof fn Table.vacancy_ends_search(self, hash: u32, start: Size, length: Size) {
     if @has_hash(at, hash) {
       distance(capacity, home, at) < distance(capacity, home, start)
         or distance(capacity, start, at) < length
+    }
+  }
+}
+
+// Takes a position in a table of twice this capacity to the same place in its first half.
+spec fn folded(capacity: Int, position: Int) -> Int {
+  if position < capacity { position } else { position - capacity }
+}
+
+proof fn home_folds_back(capacity: Size, hash: u32) {
+  require is_capacity(capacity), is_capacity(2 * capacity)
+  claim folded(capacity, wrapped(2 * capacity, hash)) == wrapped(capacity, hash)
+}
+
+// Whether each entry of `larger` came from the `length` positions here that begin at `start`, and
+// is no further on in its half of `larger` than it was here.
+spec fn Table.has_moved_none_on(
+  self,
+  larger: Table<n>,
+  positions: [u32],
+  start: Size,
+  length: Int,
+) -> Bool {
+  capacity = @entries.size
+  every to in 0..larger.entries.size {
+    if larger.is_used(to) {
+      @has(larger.number_at(to), positions)
+        and distance(capacity, start, folded(capacity, to))
+          <= distance(capacity, start, positions[larger.number_at(to)])
+        and distance(capacity, start, positions[larger.number_at(to)]) < length
+    }
+  }
+}
+
+// Why growing keeps the lower numbers first. In `larger`, the entry from `at` will find a vacancy
+// no further on than it was. So whatever it passes there was on its way here too.
+proof fn Table.moves_in_order(self, larger: Table<n>, positions: [u32], start: Size, at: Size) {
+  spec capacity = @entries.size
+
+  require larger.entries.size == 2 * capacity
+  require start < capacity, not @is_used(start), @is_used(at)
+  require @has_moved_none_on(larger, positions, start, distance(capacity, start, at))
+
+  spec home = wrapped(capacity, @hash_at(at))
+  spec new_home = wrapped(2 * capacity, @hash_at(at))
+
+  claim every to in 0..2 * capacity {
+    if is_reached(larger.tags, 2 * capacity, new_home, to) {
+      distance(capacity, start, folded(capacity, to)) <= distance(capacity, start, at)
+        and (if larger.is_used(to) { larger.number_at(to) < @number_at(at) })
+    }
+  }
+
+  home_folds_back(capacity, @hash_at(at))
+  spec length = distance(capacity, home, at)
+  prove distance(capacity, start, home) + length == distance(capacity, start, at)
+
+  spec vacancy = folded(2 * capacity, new_home + length)
+  prove folded(capacity, vacancy) == at
+  prove not larger.is_used(vacancy)
+  prove every to in 0..2 * capacity {
+    if is_reached(larger.tags, 2 * capacity, new_home, to) {
+      distance(2 * capacity, new_home, to) <= length
+    }
+  }
+
+  prove every to in 0..2 * capacity {
+    if distance(2 * capacity, new_home, to) <= length {
+      distance(capacity, start, home)
+        <= distance(capacity, start, folded(capacity, to))
+        <= distance(capacity, start, at)
     }
   }
 }

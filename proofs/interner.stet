@@ -34,3 +34,16 @@ spec fn has_long(
     and long_name(table.cell(at), store) == name
     and table.hash_at(at) == hasher.hash_long(name)
 }
+
+// Whether one long name ends in the store before another starts.
+spec fn is_stored_before(table: Table<cell.long_cell_size>, first: u32, second: u32) -> Bool {
+  table.is_used(first)
+    and table.is_used(second)
+    and table.cell(first).load_le64(8) <= table.cell(second).load_le64(0)
+}
+
+// Every byte in the store counts toward its limit.
+proof fn store_is_counted(names: [List<u8>]) {
+  claim names.flat_map(name => if name.size > 40 { name } else { [] }).size
+    <= names.sum(name => if name.size > 15 { name.size } else { 0 })
+}
