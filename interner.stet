@@ -270,6 +270,7 @@ pub fn Interner.symbols(self) -> List<Symbol> {
   claim never panics
   claim result.size == @size()
   claim every index, symbol in result { symbol.number == @number_at(index) }
+  claim every index in 1..result.size { result[index - 1].number < result[index].number }
 
   List.filled_by(@size(), index => Symbol { number: @numbering.number_at(index) })
 }
