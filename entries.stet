@@ -246,7 +246,7 @@ fn Table.grow(edit self, edit positions: [u32]) {
   for step in 0..@entries.size {
     invariant larger.entries.size == 2 * @entries.size
     invariant larger.size == used_count_from(@tags[..@entries.size], start, step)
-    invariant @has_moved_none_on(larger, old positions, start, step)
+    invariant @has_moved_none_further(larger, old positions, start, step)
 
     // The entries before this step have moved, and no other position has changed.
     invariant every number, was_at in old positions {

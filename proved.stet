@@ -113,10 +113,6 @@ fn take_steps(edit names: Interner, steps: [Step]) {
       if names.number_at(index) < (old names).next_number() { has_same(old names, names, index) }
     }
 
-    invariant every index in 0..(old names).size() {
-      if spares(steps, (old names).number_at(index)) { has_same(old names, names, index) }
-    }
-
     match step {
       :intern(token) => {
         _ = names.intern(token) catch _ { continue }

@@ -95,7 +95,7 @@ proof fn home_folds_back(capacity: Size, hash: u32) {
 
 // Whether each entry of `larger` came from the `length` positions here that begin at `start`, and
 // is no further on in its half of `larger` than it was here.
-spec fn Table.has_moved_none_on(
+spec fn Table.has_moved_none_further(
   self,
   larger: Table<n>,
   positions: [u32],
@@ -120,7 +120,7 @@ proof fn Table.moves_in_order(self, larger: Table<n>, positions: [u32], start: S
 
   require larger.entries.size == 2 * capacity
   require start < capacity, not @is_used(start), @is_used(at)
-  require @has_moved_none_on(larger, positions, start, distance(capacity, start, at))
+  require @has_moved_none_further(larger, positions, start, distance(capacity, start, at))
 
   spec home = wrapped(capacity, @hash_at(at))
   spec new_home = wrapped(2 * capacity, @hash_at(at))
@@ -137,19 +137,8 @@ proof fn Table.moves_in_order(self, larger: Table<n>, positions: [u32], start: S
   prove distance(capacity, start, home) + length == distance(capacity, start, at)
 
   spec vacancy = folded(2 * capacity, new_home + length)
+
+  // An entry that was this far on would have come from `at` or beyond, and none of those has moved.
   prove folded(capacity, vacancy) == at
   prove not larger.is_used(vacancy)
-  prove every to in 0..2 * capacity {
-    if is_reached(larger.tags, 2 * capacity, new_home, to) {
-      distance(2 * capacity, new_home, to) <= length
-    }
-  }
-
-  prove every to in 0..2 * capacity {
-    if distance(2 * capacity, new_home, to) <= length {
-      distance(capacity, start, home)
-        <= distance(capacity, start, folded(capacity, to))
-        <= distance(capacity, start, at)
-    }
-  }
 }
