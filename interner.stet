@@ -231,20 +231,22 @@ fn Interner.search(self, name: [u8]) -> u32? {
 // Borrows the name that a symbol stands for. To get it as text, call `utf8()` on the result.
 // It panics if the symbol has been forgotten.
 pub fn Interner.name(self, symbol: Symbol) -> [u8] {
-  require @holds(symbol)
   claim never allocates
-  claim never panics
+  claim never panics except [symbol_is_not_held]
+  claim @holds(symbol)
   claim every index, name in @names() {
     if @number_at(index) == symbol.number { result == name }
   }
 
-  index = @numbering.index_of(symbol.number) else never
+  index = @numbering.index_of(symbol.number) else symbol_is_not_held()
   size = @sizes[index]
   position = @positions[index]
   if size <= cell.max_short_size { return cell.short_name(@shorts.cell(position), size) }
   if size <= cell.max_medium_size { return @mediums.cell(position)[..size] }
   long_name(@longs.cell(position), @store)
 }
+
+fn symbol_is_not_held() -> never { panic("the symbol has been forgotten, or was never given") }
 
 // Whether a symbol still stands for a name. Once it's been forgotten, it never does again.
 pub inline fn Interner.holds(self, symbol: Symbol) -> Bool {

@@ -21,7 +21,7 @@ pub fn Numbering.new() -> Numbering { Numbering { before_gap: 0, after_gap: [], 
 pub fn Numbering.size(self) -> Size { @before_gap + @after_gap.size }
 
 pub inline fn Numbering.number_at(self, index: Size) -> u32 {
-  proved require index < @size()
+  require index < @size()
 
   if index < @before_gap { u32(index) } else { @after_gap[index - @before_gap] }
 }

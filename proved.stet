@@ -49,6 +49,14 @@ pub proof fn held_symbols_are_equal_as_names_are(names: Interner, first: Symbol,
   claim (first == second) == (names.name(first) == names.name(second))
 }
 
+// Reading a held symbol's name never panics.
+pub fn read_held(names: Interner, symbol: Symbol) -> [u8] {
+  require names.holds(symbol)
+  claim never panics
+
+  names.name(symbol)
+}
+
 // Only a rollback to a mark from before a name can forget it. Until then it keeps its symbol, is
 // found and reads back the same.
 pub fn is_kept(edit names: Interner, symbol: Symbol, later: [Step]) -> Bool {
