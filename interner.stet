@@ -98,7 +98,7 @@ pub type Interner {
   claim every index, name in @names {
     every earlier in 0..index { @names[earlier] != name }
   }
-  // The store has each long name once, oldest first, and nothing else.
+  // The store has the long names oldest first, so cutting off the newest leaves the others whole.
   claim every index, size in @sizes {
     every earlier in 0..index {
       if size > cell.max_medium_size and @sizes[earlier] > cell.max_medium_size {
@@ -106,6 +106,7 @@ pub type Interner {
       }
     }
   }
+  // It has each of them once, and nothing else.
   claim @store == @names.flat_map(name => if name.size > 40 { name } else { [] })
   claim @store_size == @names.sum(name => if name.size > 15 { name.size } else { 0 })
 
