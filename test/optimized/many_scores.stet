@@ -3,7 +3,7 @@
 
 import interner { Interner }
 import unix { Process }
-import ./support/checks { check }
+import ../support/checks { check }
 
 fn main() {
   // This comes first, since it watches the program's peak memory.
