@@ -4,5 +4,5 @@
 set -e
 folder=$(mktemp -d)
 trap 'rm -r "$folder"' EXIT
-stet build test/optimized/many_scores.stet -o "$folder/many_scores"
+stet build bench/many_scores.stet -o "$folder/many_scores"
 "$folder/many_scores"

@@ -1,9 +1,9 @@
 // Rolls back at full size: score after score on top of a large library, one rollback that forgets
-// far more names than it keeps, and a numbering with 100,000 gaps.
+// far more names than it keeps, and a numbering with 100,000 gaps. test/many_scores.sh runs it.
 
 import interner { Interner }
 import unix { Process }
-import ../support/checks { check }
+import ../test/support/checks { check }
 
 fn main() {
   // This comes first, since it watches the program's peak memory.
