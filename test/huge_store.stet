@@ -1,5 +1,5 @@
 // Fills the store past 4 GB, where a place in it no longer fits in 32 bits, and checks every
-// symbol. It needs about 4.4 GB of memory.
+// symbol, and a rollback there. It needs about 4.4 GB of memory.
 
 import interner { Interner }
 import ./support/checks { check }
@@ -23,6 +23,15 @@ fn main() {
     check(symbol.number == number, "a new name gets the next symbol")
     check(names.intern(name) == symbol, "a name always gets the same symbol")
     check(names.name(symbol) == name, "a symbol gives back its name")
+  }
+
+  mark = names.mark()
+  store_size = names.store_size()
+  _ = names.intern(name_for(name_count))
+  check(names.roll_back(mark) == 1 and names.store_size() == store_size, "its room is given back")
+  for number in [name_count + 1, name_count - 1] {
+    symbol = names.intern(name_for(number))
+    check(symbol.number == number and names.name(symbol) == name_for(number), "the store is whole")
   }
 
   Console.print("{names.size()} names, of {names.store_size()} bytes in all, were read back")

@@ -1,6 +1,6 @@
 // Grows each of the three tables past 2^20 entries, and the store to about 50 MB, until the
-// interner is full. Then it checks every symbol. A score's names are too few and too short to get
-// that far.
+// interner is full. Then it checks every symbol, and forgets them all. A score's names are too few
+// and too short to get that far.
 
 import interner { Interner }
 import ./support/checks { check }
@@ -21,6 +21,7 @@ fn is_refused(edit names: Interner, name: Str) -> Bool {
 
 fn main() {
   var names = Interner(max_names: name_count)
+  empty = names.mark()
   symbols = List.filled_by(name_count, number => names.intern(name_for(number)))
   for prefix in prefixes {
     check(is_refused(edit names, prefix), "a full interner says so")
@@ -32,4 +33,11 @@ fn main() {
     check(names.intern(name) == symbol, "a name always gets the same symbol")
     check(names.name(symbol) == name.bytes, "a symbol gives back its name")
   }
+
+  check(names.roll_back(empty) == name_count and names.store_size() == 0, "every name is forgotten")
+  for number in 0..name_count {
+    check(names.find(name_for(number)) is none, "none is still found")
+  }
+
+  check(names.intern(name_for(0)).number == name_count, "there's room again, under a new number")
 }
