@@ -1,7 +1,13 @@
 # Notes
 
 ## Open questions
-None.
+- What should choosing a number do for a name that's already held with another one? The ticket
+  doesn't say. It's refused, with "the name already has number 10" if the chosen number is available.
+  Moving the name or giving it a second number would break rules 1 and 2, and returning the number
+  that it has would let a saved tree read wrongly with no warning.
+- Should loading also restore which number comes next? As the ticket has it, a loaded interner goes
+  on from the highest number that was loaded. So it gives again any higher ones that were forgotten
+  before the saving, and rule 3 doesn't span a restart. README.md warns of that.
 
 ## Rules that must always hold
 A name is *held* from when it's stored until a rollback forgets it, and so is its symbol.
@@ -11,11 +17,15 @@ A name is *held* from when it's stored until a rollback forgets it, and so is it
    whatever is interned, refused or rolled back, however the table grows, even if hashes collide.
 3. A forgotten symbol never comes to stand for a name again, and never equals a later symbol.
 4. When there's no room for a name I'm told so, and every held symbol still works.
-5. A name is refused only when it's new and there's no room for it.
+5. A name is refused only when it's new and there's no room for it, or when it can't have the number
+   that I chose for it. A refusal changes nothing, and skips no number.
 6. Rolling back gives back exactly the room that the forgotten names took. It never fails, and never
    brings a name back.
 7. Each name is stored once, with no allocation of its own, and growing never rereads the text.
 8. Twenty million tokens of a few hundred thousand names take seconds at most.
+9. If I load an interner's held names with their numbers, in order, into a new interner with the same
+   limits, nothing is refused, and each number reads back the name that it had.
+10. A program that never chooses a number gets the same answers, as fast, as if it couldn't.
 
 ## Other rules
 - Names are compared byte for byte, with no folding of case or Unicode forms. The empty name is a
@@ -23,9 +33,14 @@ A name is *held* from when it's stored until a rollback forgets it, and so is it
 - Running out of room means reaching one of the interner's limits. If the machine's memory runs out
   first, the program stops.
 - `max_store_size` counts every held name of over 15 bytes, wherever it's kept.
-- If a new name would pass several limits, the refusal is for the last symbol number
-  (4,294,967,295) first, then for `max_names`, and then for `max_store_size`.
-- A new name gets the number after the highest ever given. A refused name uses up no number.
+- If there are several reasons to refuse a name, the refusal is for the last symbol number
+  (4,294,967,295) first, then for a chosen number that isn't available, then for a name that has
+  another number, then for `max_names`, and then for `max_store_size`.
+- A new name gets the number that I choose, or else the number after the highest ever given.
+- A number is available only if it's above the highest ever given. So one that was skipped, was
+  forgotten or belongs to another name isn't. How far numbers skip costs no time or memory.
+- Choosing the number that a held name already has returns its symbol and changes nothing, even when
+  there's no room or the last number has been given.
 - Rolling back forgets the held names that were stored after the mark was taken. Marks never expire,
   and can be used repeatedly and in any order.
 - Taking a mark is one step, and rolling back takes time in proportion to the names that it forgets.
