@@ -350,7 +350,9 @@ fn Interner.add(edit self, name: [u8]) -> Symbol {
 
   @sizes.push(u8(min(name.size, 255)))
   @names = proof_only(@names + [name])
-  Symbol { number: @numbering.add() }
+  number = u32(@numbering.next)
+  @numbering.add(number)
+  Symbol { number }
 }
 
 // Undoes `add` for the newest name, except that its number stays used.

@@ -5,7 +5,7 @@
 // How many numbers there are to give out.
 pub const number_count = 1 << 32
 
-// The number that will be given next, or `number_count` once they've all been given.
+// The lowest number that can still be given, or `number_count` once they've all been given.
 pub type NextNumber = Int where 0 <= it <= number_count
 
 pub type Numbering { before_gap: NextNumber, after_gap: List<u32>, pub readonly next: NextNumber }
@@ -26,7 +26,7 @@ pub inline fn Numbering.number_at(self, index: Size) -> u32 {
   if index < @before_gap { u32(index) } else { @after_gap[index - @before_gap] }
 }
 
-// Returns none if the number has been dropped, or hasn't been given yet.
+// Returns none if the number was dropped or skipped, or hasn't been given yet.
 pub inline fn Numbering.index_of(self, number: u32) -> Size? {
   claim if result is some(index) { index < @size() and @number_at(index) == number }
   claim every index in 0..@size() {
@@ -54,17 +54,15 @@ fn Numbering.search(self, number: u32) -> Size? {
   if @after_gap.get(at) == number { @before_gap + at } else { none }
 }
 
-// Gives out the next number, and holds it.
-pub inline fn Numbering.add(edit self) -> u32 {
-  require @next < number_count
-  claim result == old @next and @next == result + 1
-  claim @size() == (old self).size() + 1 and @number_at(@size() - 1) == result
+// Gives out a number, and holds it. Any that it skips will never be given.
+pub inline fn Numbering.add(edit self, number: u32) {
+  require number >= @next
+  claim @next == number + 1
+  claim @size() == (old self).size() + 1 and @number_at(@size() - 1) == number
   claim every index in 0..(old self).size() { @number_at(index) == (old self).number_at(index) }
 
-  number = u32(@next)
   if number == @before_gap { @before_gap += 1 } else { @after_gap.push(number) }
-  @next += 1
-  number
+  @next = Int(number) + 1
 }
 
 // Drops the highest number that's held, for good.
