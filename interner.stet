@@ -16,7 +16,7 @@ import ./numbering { Numbering }
 
 // Stands for a name, until a rollback forgets it. An interner numbers its symbols from 0, in the
 // order that it stores their names, and never gives a number twice. So `number` can index a list of
-// your own, but rolling back leaves gaps.
+// your own, but rolling back and `intern_as` leave gaps.
 //
 // Careful: nothing ties a symbol to its interner, so use it only with the one that it came from.
 pub type Symbol { pub readonly number: u32 }
@@ -41,6 +41,21 @@ Full is Shown {
       :too_many_names(limit) => "no room for another name: max_names is {limit}"
       :store_full(limit) => "no room for a name this long: max_store_size is {limit}"
       :out_of_numbers => "no room for another name: every symbol number has been used"
+    }
+  }
+}
+
+// Says why `intern_as` can't give a name the number that was chosen. `unavailable` has that number,
+// which isn't above the highest ever given, and `name_has` has the one that the name is held with.
+//
+// These aren't cases of `Full`, so that a program that never chooses a number needn't match them.
+pub type NumberClash = unavailable(u32) | name_has(u32)
+
+NumberClash is Shown {
+  fn text(self) -> Text {
+    match self {
+      :unavailable(number) => "number {number} isn't available"
+      :name_has(number) => "the name already has number {number}"
     }
   }
 }
@@ -178,7 +193,18 @@ pub inline fn Interner.intern(edit self, name: [u8]) -> Symbol fails Full {
     @store_size() == (old self).store_size() + (if name.size > 15 { name.size } else { 0 })
   }
 
-  @find(name) else { @add(name) }
+  @find(name) else { @add(name, @lowest_available()) }
+}
+
+// Interns a name with the number that it's to have, as when loading names that were saved. Numbers
+// have to rise, and those that they skip are never given. If the name already has this number, it
+// returns its symbol. If it fails, it changes nothing.
+pub fn Interner.intern_as(edit self, name: [u8], number: u32) -> Symbol fails Full | NumberClash {
+  known = @find(name)
+  if known is some(symbol) and symbol.number == number { return symbol }
+  if number < @lowest_available() { fail NumberClash.unavailable(number) }
+  if known is some(symbol) { fail NumberClash.name_has(symbol.number) }
+  @add(name, number)
 }
 
 // Returns the symbol for a name, or none if it hasn't been interned, or has been forgotten.
@@ -324,13 +350,16 @@ pub fn Interner.store_size(self) -> Size {
   @store_size
 }
 
+// The number after the highest ever given. It fails if that was the last.
+fn Interner.lowest_available(self) -> u32 { u32.of(@numbering.next) else fail Full.out_of_numbers }
+
 // Stores a name that isn't there yet. It hashes the name again, which keeps `find` lean for the
 // great majority of tokens, which never get here.
-fn Interner.add(edit self, name: [u8]) -> Symbol {
+fn Interner.add(edit self, name: [u8], number: u32) -> Symbol {
+  require number >= @numbering.next
   proved require not @names.has(name)
   claim if succeeds { @names == old @names + [name] }
 
-  if @numbering.next == numbering.number_count { fail Full.out_of_numbers }
   if @size() >= @max_names { fail Full.too_many_names(@max_names) }
   if not is_short(name) {
     if name.size > @max_store_size - @store_size { fail Full.store_full(@max_store_size) }
@@ -350,7 +379,6 @@ fn Interner.add(edit self, name: [u8]) -> Symbol {
 
   @sizes.push(u8(min(name.size, 255)))
   @names = proof_only(@names + [name])
-  number = u32(@numbering.next)
   @numbering.add(number)
   Symbol { number }
 }
