@@ -1,6 +1,6 @@
 // Compares the interner, as its users see it, with a list that's searched from the start.
 
-import interner { Full, Interner, Mark, Symbol }
+import interner { Full, Interner, Mark, NumberClash, Symbol }
 import random
 import ../bench/score { make_score }
 
@@ -21,18 +21,33 @@ fn Model.store_size(self) -> Int {
   @held.map(known => known.name.size).filter(size => size > 15).sum()
 }
 
-type Answer = symbol(Int) | refused(Full)
+const last_number = 4_294_967_295
+
+type Answer = symbol(Int) | refused(Full) | clashed(NumberClash)
 
 fn Model.intern(edit self, name: [u8]) -> Answer {
   if @find(name) is some(number) { return :symbol(number) }
+  if @highest_given == last_number { return :refused(:out_of_numbers) }
+  @store(name, @highest_given + 1)
+}
+
+fn Model.intern_as(edit self, name: [u8], number: u32) -> Answer {
+  if @held.any(known => known.name == name and known.number == number) { return :symbol(number) }
+  if @highest_given == last_number { return :refused(:out_of_numbers) }
+  if number <= @highest_given { return :clashed(:unavailable(number)) }
+  if @find(name) is some(other) { return :clashed(:name_has(u32(other))) }
+  @store(name, number)
+}
+
+fn Model.store(edit self, name: [u8], number: Int) -> Answer {
   if @held.size == @max_names { return :refused(:too_many_names(@max_names)) }
   if name.size > 15 and @store_size() + name.size > @max_store_size {
     return :refused(:store_full(@max_store_size))
   }
 
-  @highest_given += 1
-  @held.push(Held { name: copy name, number: @highest_given, marks_before: @marks_taken })
-  :symbol(@highest_given)
+  @highest_given = number
+  @held.push(Held { name: copy name, number, marks_before: @marks_taken })
+  :symbol(number)
 }
 
 // Marks are counted from 0, in the order that they were taken.
@@ -44,6 +59,17 @@ fn Model.roll_back(edit self, mark: Int) -> Int {
 
 fn answer(edit names: Interner, name: [u8]) -> Answer {
   symbol = names.intern(name) catch full { return :refused(full) }
+  :symbol(symbol.number)
+}
+
+fn answer_as(edit names: Interner, name: [u8], number: u32) -> Answer {
+  symbol = names.intern_as(name, number) catch reason {
+    return match reason {
+      Full(full) => :refused(full)
+      NumberClash(clash) => :clashed(clash)
+    }
+  }
+
   :symbol(symbol.number)
 }
 
@@ -105,7 +131,18 @@ test "it agrees with a list on names of every size up to 300 bytes" {
 }
 
 // `roll_back` counts back from the newest mark.
-type Step = intern(List<u8>) | mark | roll_back(u8)
+type Step = intern(List<u8>) | intern_as(List<u8>, Choice) | mark | roll_back(u8)
+
+// A number is chosen outright, or by its distance from the name's own number, or from the highest
+// given if the name is new.
+type Choice = exactly(u32) | near(i8)
+
+fn Model.number_for(self, name: [u8], choice: Choice) -> u32 {
+  match choice {
+    :exactly(number) => number
+    :near(distance) => u32(((@find(name) else @highest_given) + distance).clamp(0, last_number))
+  }
+}
 
 fn expect_agreement_on_steps(steps: [Step], max_names: u16, max_store_size: u16, seed: u64) {
   var names = Interner(max_names, max_store_size, seed)
@@ -114,6 +151,11 @@ fn expect_agreement_on_steps(steps: [Step], max_names: u16, max_store_size: u16,
   for step in steps {
     match step {
       :intern(token) => expect_same_answer(edit names, edit model, token)
+      :intern_as(token, choice) => {
+        number = model.number_for(token, choice)
+        expect answer_as(edit names, token, number) == model.intern_as(token, number)
+        expect_same_names(names, model)
+      }
       :mark => {
         marks.push(names.mark())
         model.marks_taken += 1
@@ -133,9 +175,18 @@ fn expect_agreement_on_steps(steps: [Step], max_names: u16, max_store_size: u16,
     expect names.holds(symbol) == is_held
     expect (names.symbol_at(symbol.number) == symbol) == is_held
   }
+
+  var loaded = Interner(max_names, max_store_size, ~seed)
+  for symbol in names.symbols() { _ = loaded.intern_as(names.name(symbol), symbol.number) }
+  expect_same_names(loaded, model)
 }
 
 test "it agrees with a list on any marks and rollbacks" (steps: List<Step>, seed: u64) {
+  ordinary = steps.filter(step => step is not :intern_as(_, _))
+  expect_agreement_on_steps(ordinary + ordinary, u16.max_value(), u16.max_value(), seed)
+}
+
+test "it agrees with a list on any chosen numbers" (steps: List<Step>, seed: u64) {
   expect_agreement_on_steps(steps + steps, u16.max_value(), u16.max_value(), seed)
 }
 
@@ -146,6 +197,24 @@ test "it agrees with a list as room runs out and is given back" (max_names: u8, 
     0 | 1 => Step.mark
     2 => Step.roll_back(u8(rng.below(4)))
     else => Step.intern(List.filled(rng.below(70), u8(rng.between('a', 'c'))))
+  })
+
+  expect_agreement_on_steps(steps, max_names, u16(rng.below(4096)), seed)
+}
+
+// Most chosen numbers are on the edge of being available, and a run may reach the last one.
+test "it agrees with a list as numbers are chosen and run out" (max_names: u8, seed: u64) {
+  var rng = random.new(seed)
+  steps = List.filled_by(200, _ => {
+    name = List.filled(rng.below(70), u8('a'))
+    match rng.below(100) {
+      0..=5 => Step.mark
+      6..=9 => Step.roll_back(u8(rng.below(4)))
+      10 => Step.intern_as(name, :exactly(u32(last_number - rng.below(100))))
+      11..=19 => Step.intern_as(name, :near(127))
+      20..=69 => Step.intern_as(name, :near(i8(rng.between(-2, 3))))
+      else => Step.intern(name)
+    }
   })
 
   expect_agreement_on_steps(steps, max_names, u16(rng.below(4096)), seed)
