@@ -200,6 +200,45 @@ pub inline fn Interner.intern(edit self, name: [u8]) -> Symbol fails Full {
 // have to rise, and those that they skip are never given. If the name already has this number, it
 // returns its symbol. If it fails, it changes nothing.
 pub fn Interner.intern_as(edit self, name: [u8], number: u32) -> Symbol fails Full | NumberClash {
+  spec had = (old self).find(name)
+  spec next = (old self).next_number()
+
+  claim never panics
+  claim terminates
+
+  // The symbol has this number and gives back this name, and every earlier symbol keeps its own.
+  claim if succeeds {
+    result.number == number and @holds(result) and @name(result) == name
+  }
+
+  claim @starts_with(old self)
+
+  claim if fails { identical(self, old self) }
+  claim @max_names == old @max_names and @max_store_size == old @max_store_size
+
+  claim if had is some(symbol) {
+    succeeds == (symbol.number == number) and identical(self, old self)
+  }
+
+  claim if had is none {
+    succeeds == (number >= next and (old self).has_room_for(name))
+  }
+
+  claim if had is none and succeeds {
+    @next_number() == number + 1
+      and @size() == (old self).size() + 1
+      and @store_size() == (old self).store_size() + (if name.size > 15 { name.size } else { 0 })
+  }
+
+  // A refusal gives the first reason that applies, in this order.
+  claim if fails { (fails Full.out_of_numbers) == (next > 4_294_967_295) }
+  claim if fails and next <= 4_294_967_295 { (fails NumberClash.unavailable(_)) == (number < next) }
+  claim if fails NumberClash.unavailable(chosen) { chosen == number }
+  claim if fails and number >= next { (fails NumberClash.name_has(_)) == (had is not none) }
+  claim if fails NumberClash.name_has(other) { had is some(symbol) and symbol.number == other }
+  claim if fails Full.too_many_names(limit) { limit == @max_names and @size() == limit }
+  claim if fails Full.store_full(limit) { limit == @max_store_size and @size() < @max_names }
+
   known = @find(name)
   if known is some(symbol) and symbol.number == number { return symbol }
   if number < @lowest_available() { fail NumberClash.unavailable(number) }
@@ -375,6 +414,15 @@ fn Interner.add(edit self, name: [u8], number: u32) -> Symbol {
     start = @store.size
     @store.extend(name)
     @longs.add(cell.long_cell(start, @store.size), hash, edit @positions)
+  }
+
+  // The older long names have the cells that they had, and so end before a new one starts.
+  prove every index, size in @sizes {
+    if size > cell.max_medium_size {
+      @longs.is_used(@positions[index])
+        and @longs.cell(@positions[index]) == (old @longs).cell((old @positions)[index])
+        and @longs.cell(@positions[index]).load_le64(8) <= old @store.size
+    }
   }
 
   @sizes.push(u8(min(name.size, 255)))

@@ -1,28 +1,34 @@
 // The rules that span several calls. Each is a function that makes those calls, as a user would,
 // and is proved for every interner and all names. The package's users can't import this file.
 
-import ./interner { Full, Interner, Mark, Symbol }
+import ./interner { Full, Interner, Mark, NumberClash, Symbol }
+
+// A name to intern, with the number that's chosen for it, if there is one.
+pub data Token { name: List<u8>, number: u32? }
 
 // Something that a user does. Taking a mark changes nothing, and the mark here can be any at all:
 // old, new or another interner's.
-pub type Step = intern(List<u8>) | roll_back(Mark)
+pub type Step = intern(Token) | roll_back(Mark)
 
 // Two symbols are equal exactly when their names are, whatever is interned or refused in between.
 pub fn get_equal_symbols(
   edit names: Interner,
-  first: [u8],
-  between: [List<u8>],
-  second: [u8],
-) -> Bool fails Full {
-  claim if succeeds { result == (first == second) }
+  first: Token,
+  between: [Token],
+  second: Token,
+) -> Bool fails Full | NumberClash {
+  claim if succeeds { result == (first.name == second.name) }
 
-  symbol = names.intern(first)
+  symbol = intern(edit names, first)
   intern_those_that_fit(edit names, between)
-  names.intern(second) == symbol
+  prove names.holds(symbol) and names.name(symbol) == first.name
+  other = intern(edit names, second)
+  prove names.holds(symbol) and names.name(symbol) == first.name
+  other == symbol
 }
 
 // A symbol gives back its name, whatever is interned or refused after it.
-pub fn read_back_later(edit names: Interner, name: [u8], later: [List<u8>]) -> List<u8> fails Full {
+pub fn read_back_later(edit names: Interner, name: [u8], later: [Token]) -> List<u8> fails Full {
   claim if (old names).has_room_for(name) { succeeds }
   claim if succeeds { result == name }
 
@@ -32,7 +38,7 @@ pub fn read_back_later(edit names: Interner, name: [u8], later: [List<u8>]) -> L
 }
 
 // A name that was accepted is always found and never refused, even once the interner is full.
-pub fn is_still_known(edit names: Interner, name: [u8], later: [List<u8>]) -> Bool fails Full {
+pub fn is_still_known(edit names: Interner, name: [u8], later: [Token]) -> Bool fails Full {
   claim if (old names).has_room_for(name) { succeeds }
   claim if succeeds { result }
 
@@ -74,33 +80,89 @@ pub fn is_kept(edit names: Interner, symbol: Symbol, later: [Step]) -> Bool {
 // again, and no name is ever given it again.
 pub fn stays_forgotten(
   edit names: Interner,
-  name: [u8],
+  token: Token,
   between: [Step],
   later: [Step],
-  other: [u8],
-) -> Bool fails Full {
-  require names.find(name) is none
-  claim if (old names).has_room_for(name) { succeeds }
+  other: Token,
+) -> Bool fails Full | NumberClash {
+  require names.find(token.name) is none
+  claim if fits(old names, token) { succeeds }
   claim if succeeds { result }
 
   mark = names.mark()
-  symbol = names.intern(name)
+  symbol = intern(edit names, token)
   take_steps(edit names, between)
   names.roll_back(mark)
   take_steps(edit names, later)
   if names.holds(symbol) or names.symbol_at(symbol.number) is not none { return false }
-  next = names.intern(other) catch _ { return true }
+  next = intern(edit names, other) catch _ { return true }
   next != symbol
 }
 
 // Rolling back a score leaves just the names, the symbols and the room that there were before it.
-pub fn read_and_forget(edit names: Interner, score: [List<u8>]) {
+pub fn read_and_forget(edit names: Interner, score: [Token]) {
   claim names.names() == (old names).names() and names.starts_with(old names)
   claim names.size() == (old names).size() and names.store_size() == (old names).store_size()
 
   mark = names.mark()
   intern_those_that_fit(edit names, score)
   names.roll_back(mark)
+}
+
+// Loading the held names with their numbers is never refused, whatever the seeds and the gaps. The
+// new interner has just those numbers, and each reads back the name that it had.
+pub fn load_held_names(saved: Interner, seed: u64) -> Interner fails Full | NumberClash {
+  claim succeeds
+  claim if succeeds { result.size() == saved.size() and result.starts_with(saved) }
+  claim if succeeds {
+    every symbol: Symbol {
+      result.holds(symbol) == saved.holds(symbol)
+        and if saved.holds(symbol) { result.name(symbol) == saved.name(symbol) }
+    }
+  }
+
+  var loaded = Interner(saved.max_names, saved.max_store_size, seed)
+  for at, symbol in saved.symbols() {
+    invariant loaded.size() == at and saved.starts_with(loaded)
+    invariant loaded.max_names == saved.max_names and loaded.max_store_size == saved.max_store_size
+    invariant loaded.next_number() == if at == 0 { 0 } else { saved.number_at(at - 1) + 1 }
+
+    // Each name is new, its number is available, and there's room for it as there was before.
+    prove saved.name(symbol) == saved.names()[at]
+    prove loaded.names() == saved.names()[..at]
+    prove not loaded.names().has(saved.names()[at])
+    prove symbol.number >= loaded.next_number()
+    proof counted_in_order(saved.names(), at)
+    prove loaded.has_room_for(saved.names()[at])
+    _ = loaded.intern_as(saved.name(symbol), symbol.number)
+  }
+
+  loaded
+}
+
+// A name and those before it take no more room than all of them do.
+proof fn counted_in_order(names: [List<u8>], at: Int) {
+  require 0 <= at < names.size
+  claim names[..at].sum(name => if name.size > 15 { name.size } else { 0 })
+      + (if names[at].size > 15 { names[at].size } else { 0 })
+    <= names.sum(name => if name.size > 15 { name.size } else { 0 })
+}
+
+fn intern(edit names: Interner, token: Token) -> Symbol fails Full | NumberClash {
+  claim if succeeds { names.holds(result) and names.name(result) == token.name }
+  claim names.starts_with(old names) and names.next_number() >= (old names).next_number()
+  claim every index in (old names).size()..names.size() {
+    names.number_at(index) >= (old names).next_number()
+  }
+
+  number = token.number else return names.intern(token.name)
+  names.intern_as(token.name, number)
+}
+
+// Whether there's room for a new name, and any number that's chosen for it is available.
+spec fn fits(names: Interner, token: Token) -> Bool {
+  names.has_room_for(token.name)
+    and if token.number is some(number) { number >= names.next_number() }
 }
 
 fn take_steps(edit names: Interner, steps: [Step]) {
@@ -123,7 +185,7 @@ fn take_steps(edit names: Interner, steps: [Step]) {
 
     match step {
       :intern(token) => {
-        _ = names.intern(token) catch _ { continue }
+        _ = intern(edit names, token) catch _ { continue }
       }
       :roll_back(mark) => names.roll_back(mark)
     }
@@ -144,13 +206,18 @@ spec fn has_same(before: Interner, after: Interner, index: Size) -> Bool {
     and after.names()[index] == before.names()[index]
 }
 
-fn intern_those_that_fit(edit names: Interner, tokens: [List<u8>]) {
+fn intern_those_that_fit(edit names: Interner, tokens: [Token]) {
   claim names.starts_with(old names) and names.next_number() >= (old names).next_number()
   claim every index in (old names).size()..names.size() {
     names.number_at(index) >= (old names).next_number()
   }
 
   for token in tokens {
-    _ = names.intern(token) catch _ { continue }
+    invariant names.starts_with(old names) and names.next_number() >= (old names).next_number()
+    invariant every index in (old names).size()..names.size() {
+      names.number_at(index) >= (old names).next_number()
+    }
+
+    _ = intern(edit names, token) catch _ { continue }
   }
 }
