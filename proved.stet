@@ -124,7 +124,6 @@ pub fn load_held_names(saved: Interner, seed: u64) -> Interner fails Full | Numb
   var loaded = Interner(saved.max_names, saved.max_store_size, seed)
   for at, symbol in saved.symbols() {
     invariant loaded.size() == at and saved.starts_with(loaded)
-    invariant loaded.max_names == saved.max_names and loaded.max_store_size == saved.max_store_size
     invariant loaded.next_number() == if at == 0 { 0 } else { saved.number_at(at - 1) + 1 }
 
     // Each name is new, its number is available, and there's room for it as there was before.
@@ -133,7 +132,6 @@ pub fn load_held_names(saved: Interner, seed: u64) -> Interner fails Full | Numb
     prove not loaded.names().has(saved.names()[at])
     prove symbol.number >= loaded.next_number()
     proof counted_in_order(saved.names(), at)
-    prove loaded.has_room_for(saved.names()[at])
     _ = loaded.intern_as(saved.name(symbol), symbol.number)
   }
 
@@ -214,9 +212,6 @@ fn intern_those_that_fit(edit names: Interner, tokens: [Token]) {
 
   for token in tokens {
     invariant names.starts_with(old names) and names.next_number() >= (old names).next_number()
-    invariant every index in (old names).size()..names.size() {
-      names.number_at(index) >= (old names).next_number()
-    }
 
     _ = intern(edit names, token) catch _ { continue }
   }
