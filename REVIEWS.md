@@ -57,3 +57,44 @@ Each of these is a known gap, which I tried, and which could hurt a user.
 5. **One wrong number can use an interner up.** After `intern_as("a", 4_294_967_295)`, as from a
    damaged file, every new name is refused, even once it's rolled back to empty. The ticket asks for
    this. Should the README advise checking numbers that come from a file?
+
+## 2027-01-07, a second review, of c76835c
+I found no new bug. The code is the same as in the review above, so I looked where that one didn't.
+
+### What I tried
+- **Other builds.** 900,000 random steps agreed with a model of my own in each of six builds:
+  optimized, `--dev`, `--min`, `--no-avx512`, JavaScript and Wasm. They mixed chosen numbers, marks,
+  both limits, numbers around 2^31 and the last number. The package's tests pass with `--js` and
+  `--wasm`, which each leave out a few.
+- **Shipping.** `stet release` passes here and in an importer, as do the importer's `stet prove deps`
+  and its test of 300,000 names.
+- **Other ways to hold an interner.** The answers were right from one that was built as a `const` and
+  then copied and grown, one that was frozen and read from several cores, and one that eight tasks
+  shared. Symbols that are up to 14,000 apart sort properly, and are as fast as any as a Map's keys.
+- **Feeding it its own names.** The compiler refuses `names.intern(names.name(symbol))`, and a
+  borrowed name that's used after a rollback, so neither can read bytes that have moved.
+- **Larger sizes.** 200 million names were stored, found, read back and rolled back in 70 s, and one
+  name of 4.3 GB in 9 s. Native memory just before and after a table doubles is as README.md says.
+- **Patterns.** I put a counter at every offset of names of 4 to 72 bytes, in three spellings and
+  with two kinds of padding. With each of four common seeds, none of those 14,628 patterns of 52,000
+  names took over 0.06 s for two passes.
+
+### Bugs
+**Bug 1 above is still open, and a second seed has it.** Its example took 156 s here, and 124 s with
+the seed 0xC3910C8D016B07D6, where seed 0 took 0.08 s. I picked that seed after reading the code too,
+so it matters mainly as a second case for the fix.
+
+### For the owner to decide
+The five questions above still stand, and I have one more.
+
+6. **Built as JavaScript, it's right, but far slower and larger than README.md says.** README.md
+   excepts JavaScript from "never allocate", but not from its sizes or times. Should it say that those
+   are for native builds, and advise Wasm, which took 1.8 s for the first row? Or should JavaScript
+   meet them? These are from `stet build --js` on node 22:
+
+   | Load | Native | JavaScript |
+   |-|-|-|
+   | Twenty million tokens of bench/score.stet's typical score | 0.6 s | 23 s |
+   | Twenty million tokens of 300,000 equally common 12-byte names | 2.4 s | 37 s, where a Map takes 10 s |
+   | Filling the README's limits for other people's input four times, with names of 8, 60, 30 and 100 bytes and a rollback after each | 339 MB | 3.1 GB |
+   | Interning `i.zero_pad(8)` for `i` in `0..7_000_000` | 638 MB | node aborts at 4.5 GB, out of heap, where a Map takes 1 GB |
