@@ -138,6 +138,17 @@ pub fn load_held_names(saved: Interner, seed: u64) -> Interner fails Full | Numb
   loaded
 }
 
+// A number that was forgotten or skipped before the saving never stands for a name after loading.
+pub fn stays_unused_after_loading(saved: Interner, seed: u64, number: u32, later: [Step]) -> Bool
+    fails Full | NumberClash {
+  claim succeeds
+  claim if succeeds and number < saved.next_number() and not saved.has_number(number) { result }
+
+  var loaded = load_held_names(saved, seed)
+  take_steps(edit loaded, later)
+  loaded.symbol_at(number) is none
+}
+
 // A name and those before it take no more room than all of them do.
 proof fn counted_in_order(names: [List<u8>], at: Int) {
   require 0 <= at < names.size

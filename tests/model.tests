@@ -179,6 +179,9 @@ fn expect_agreement_on_steps(steps: [Step], max_names: u16, max_store_size: u16,
   var loaded = Interner(max_names, max_store_size, ~seed)
   for symbol in names.symbols() { _ = loaded.intern_as(names.name(symbol), symbol.number) }
   expect_same_names(loaded, model)
+
+  // It goes on as if there had been no restart.
+  expect_same_answer(edit loaded, edit model, "a name from after the restart")
 }
 
 test "it agrees with a list on any marks and rollbacks" (steps: List<Step>, seed: u64) {
