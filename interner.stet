@@ -16,15 +16,18 @@ import ./numbering { Numbering }
 
 // Stands for a name, until a rollback forgets it. An interner numbers its symbols from 0, in the
 // order that it stores their names, and never gives a number twice. So `number` can index a list of
-// your own, but rolling back and `intern_as` leave gaps.
+// your own, but rolling back, `intern_as` and `skip_to` leave gaps.
 //
 // Careful: nothing ties a symbol to its interner, so use it only with the one that it came from.
 pub type Symbol { pub readonly number: u32 }
 
 pub Symbol is Equal, Ordered
 
+// The number that a new name would get, from 0 to 4,294,967,296, which means that none is left.
+pub type NextNumber = numbering.NextNumber
+
 // A moment to roll back to. The names that are stored after it get `next_number` or a higher one.
-pub type Mark { next_number: numbering.NextNumber }
+pub type Mark { next_number: NextNumber }
 
 // The most names that any interner can hold, which is 2^31.
 pub const most_names = entries.max_size
@@ -32,7 +35,7 @@ pub const most_names = entries.max_size
 pub type NameCount = Int where 0 <= it <= most_names
 
 // Says which limit a new name would have passed, and what that limit is. Rolling back can cure the
-// first two, but not `out_of_numbers`, which means that the number 4,294,967,295 has been given.
+// first two, but not `out_of_numbers`, which means that 4,294,967,295 has been given or skipped.
 pub type Full = too_many_names(NameCount) | store_full(Size) | out_of_numbers
 
 Full is Shown {
@@ -46,7 +49,7 @@ Full is Shown {
 }
 
 // Says why `intern_as` can't give a name the number that was chosen. `unavailable` has that number,
-// which isn't above the highest ever given, and `name_has` has the one that the name is held with.
+// which is below the interner's next, and `name_has` has the one that the name is held with.
 //
 // These aren't cases of `Full`, so that a program that never chooses a number needn't match them.
 pub type NumberClash = unavailable(u32) | name_has(u32)
@@ -375,6 +378,28 @@ pub fn Interner.roll_back(edit self, mark: Mark) -> ignorable Size {
   size_before - @size()
 }
 
+// The number after the highest that's ever been given or skipped. It never falls.
+pub fn Interner.next_number(self) -> NextNumber {
+  claim never panics
+
+  @numbering.next
+}
+
+// Goes on from this number, as after loading another interner's names, so that the numbers that it
+// passes are never given. A number that isn't above `next_number()` changes nothing.
+pub fn Interner.skip_to(edit self, number: NextNumber) {
+  claim never allocates
+  claim never panics
+  claim @next_number() == max((old self).next_number(), number)
+  claim if number <= (old self).next_number() { identical(self, old self) }
+
+  // It has just the names that it had, with the same symbols and the same room.
+  claim @names() == (old self).names() and @starts_with(old self)
+  claim @max_names == old @max_names and @max_store_size == old @max_store_size
+
+  @numbering.skip_to(number)
+}
+
 // The number of names that are held.
 pub fn Interner.size(self) -> Size {
   claim result == @names().size
@@ -389,7 +414,7 @@ pub fn Interner.store_size(self) -> Size {
   @store_size
 }
 
-// The number after the highest ever given. It fails if that was the last.
+// The next number, as a symbol's. It fails if none is left.
 fn Interner.lowest_available(self) -> u32 { u32.of(@numbering.next) else fail Full.out_of_numbers }
 
 // Stores a name that isn't there yet. It hashes the name again, which keeps `find` lean for the
@@ -471,9 +496,6 @@ pub spec fn Interner.number_at(self, index: Size) -> u32 {
 pub spec fn Interner.has_number(self, number: Int) -> Bool {
   any index in 0..@size() { @number_at(index) == number }
 }
-
-// The number after the highest ever given.
-pub spec fn Interner.next_number(self) -> Int { @numbering.next }
 
 // The number that was next when the mark was taken.
 pub spec fn Mark.next_number(self) -> Int { @next_number }

@@ -218,7 +218,7 @@ test "an interner with no room refuses even the empty name" {
 test "once the last number has been given, every new name is refused, even after a rollback" {
   var names = Interner()
   a = names.intern("a")
-  numbering.skip_to(edit names.numbering, 4_294_967_295)
+  names.skip_to(4_294_967_295)
   mark = names.mark()
   b = names.intern("b")
   expect b.number == 4_294_967_295 and names.name(b).utf8() == "b"
@@ -233,7 +233,7 @@ test "once the last number has been given, every new name is refused, even after
 
 test "running out of numbers comes ahead of the other refusals" {
   var names = Interner(max_names: each(1, 2), max_store_size: each(41, 100))
-  numbering.skip_to(edit names.numbering, 4_294_967_295)
+  names.skip_to(4_294_967_295)
   _ = names.intern(long_path)
   expect names.intern(long_path + "2") fails :out_of_numbers
 }

@@ -5,7 +5,7 @@
 // How many numbers there are to give out.
 pub const number_count = 1 << 32
 
-// The lowest number that can still be given, or `number_count` once they've all been given.
+// The lowest number that can still be given, or `number_count` once they've all been used.
 pub type NextNumber = Int where 0 <= it <= number_count
 
 pub type Numbering { before_gap: NextNumber, after_gap: List<u32>, pub readonly next: NextNumber }
@@ -63,6 +63,14 @@ pub inline fn Numbering.add(edit self, number: u32) {
 
   if number == @before_gap { @before_gap += 1 } else { @after_gap.push(number) }
   @next = Int(number) + 1
+}
+
+// Skips every number below this one that hasn't been given.
+pub fn Numbering.skip_to(edit self, number: NextNumber) {
+  claim @next == max(old @next, number) and @size() == (old self).size()
+  claim every index in 0..@size() { @number_at(index) == (old self).number_at(index) }
+
+  if number > @next { @next = number }
 }
 
 // Drops the highest number that's held, for good.

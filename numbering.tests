@@ -1,10 +1,3 @@
-// Leaves a numbering as it would be if every number up to `next` had been given and dropped.
-pub fn skip_to(edit numbering: Numbering, next: NextNumber) {
-  require next >= numbering.next
-
-  numbering.next = next
-}
-
 fn add_to_both(edit numbering: Numbering, edit held: List<u32>, number: u32) {
   numbering.add(number)
   held.push(number)

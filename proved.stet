@@ -1,14 +1,14 @@
 // The rules that span several calls. Each is a function that makes those calls, as a user would,
 // and is proved for every interner and all names. The package's users can't import this file.
 
-import ./interner { Full, Interner, Mark, NumberClash, Symbol }
+import ./interner { Full, Interner, Mark, NextNumber, NumberClash, Symbol }
 
 // A name to intern, with the number that's chosen for it, if there is one.
 pub data Token { name: List<u8>, number: u32? }
 
 // Something that a user does. Taking a mark changes nothing, and the mark here can be any at all:
 // old, new or another interner's.
-pub type Step = intern(Token) | roll_back(Mark)
+pub type Step = intern(Token) | roll_back(Mark) | skip_to(NextNumber)
 
 // Two symbols are equal exactly when their names are, whatever is interned or refused in between.
 pub fn get_equal_symbols(
@@ -197,6 +197,7 @@ fn take_steps(edit names: Interner, steps: [Step]) {
         _ = intern(edit names, token) catch _ { continue }
       }
       :roll_back(mark) => names.roll_back(mark)
+      :skip_to(number) => names.skip_to(number)
     }
   }
 }

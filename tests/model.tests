@@ -7,9 +7,10 @@ import ../bench/score { make_score }
 // `marks_before` counts the marks that had been taken when the name was stored.
 type Held { name: List<u8>, number: Int, marks_before: Int }
 
+// A number is used once it's been given or skipped.
 type Model {
   held: List<Held> = [],
-  highest_given: Int = -1,
+  highest_used: Int = -1,
   marks_taken: Int = 0,
   max_names: Int,
   max_store_size: Int,
@@ -27,14 +28,14 @@ type Answer = symbol(Int) | refused(Full) | clashed(NumberClash)
 
 fn Model.intern(edit self, name: [u8]) -> Answer {
   if @find(name) is some(number) { return :symbol(number) }
-  if @highest_given == last_number { return :refused(:out_of_numbers) }
-  @store(name, @highest_given + 1)
+  if @highest_used == last_number { return :refused(:out_of_numbers) }
+  @store(name, @highest_used + 1)
 }
 
 fn Model.intern_as(edit self, name: [u8], number: u32) -> Answer {
   if @held.any(known => known.name == name and known.number == number) { return :symbol(number) }
-  if @highest_given == last_number { return :refused(:out_of_numbers) }
-  if number <= @highest_given { return :clashed(:unavailable(number)) }
+  if @highest_used == last_number { return :refused(:out_of_numbers) }
+  if number <= @highest_used { return :clashed(:unavailable(number)) }
   if @find(name) is some(other) { return :clashed(:name_has(u32(other))) }
   @store(name, number)
 }
@@ -45,10 +46,12 @@ fn Model.store(edit self, name: [u8], number: Int) -> Answer {
     return :refused(:store_full(@max_store_size))
   }
 
-  @highest_given = number
+  @highest_used = number
   @held.push(Held { name: copy name, number, marks_before: @marks_taken })
   :symbol(number)
 }
+
+fn Model.skip_to(edit self, number: Int) { @highest_used = max(@highest_used, number - 1) }
 
 // Marks are counted from 0, in the order that they were taken.
 fn Model.roll_back(edit self, mark: Int) -> Int {
@@ -130,17 +133,18 @@ test "it agrees with a list on names of every size up to 300 bytes" {
   expect_agreement(tokens + tokens, u16.max_value(), u16.max_value(), 0)
 }
 
-// `roll_back` counts back from the newest mark.
-type Step = intern(List<u8>) | intern_as(List<u8>, Choice) | mark | roll_back(u8)
+// `roll_back` counts back from the newest mark, and `skip` goes on from the number after its
+// choice.
+type Step = intern(List<u8>) | intern_as(List<u8>, Choice) | skip(Choice) | mark | roll_back(u8)
 
 // A number is chosen outright, or by its distance from the name's own number, or from the highest
-// given if the name is new.
+// used if there's no such number.
 type Choice = exactly(u32) | near(i8)
 
-fn Model.number_for(self, name: [u8], choice: Choice) -> u32 {
+fn Model.number_for(self, own_number: Int?, choice: Choice) -> u32 {
   match choice {
     :exactly(number) => number
-    :near(distance) => u32(((@find(name) else @highest_given) + distance).clamp(0, last_number))
+    :near(distance) => u32(((own_number else @highest_used) + distance).clamp(0, last_number))
   }
 }
 
@@ -152,8 +156,14 @@ fn expect_agreement_on_steps(steps: [Step], max_names: u16, max_store_size: u16,
     match step {
       :intern(token) => expect_same_answer(edit names, edit model, token)
       :intern_as(token, choice) => {
-        number = model.number_for(token, choice)
+        number = model.number_for(model.find(token), choice)
         expect answer_as(edit names, token, number) == model.intern_as(token, number)
+        expect_same_names(names, model)
+      }
+      :skip(choice) => {
+        next = Int(model.number_for(none, choice)) + 1
+        names.skip_to(next)
+        model.skip_to(next)
         expect_same_names(names, model)
       }
       :mark => {
@@ -167,6 +177,8 @@ fn expect_agreement_on_steps(steps: [Step], max_names: u16, max_store_size: u16,
         expect_same_names(names, model)
       }
     }
+
+    expect names.next_number() == model.highest_used + 1
   }
 
   expect_same_names(names, model)
@@ -185,7 +197,7 @@ fn expect_agreement_on_steps(steps: [Step], max_names: u16, max_store_size: u16,
 }
 
 test "it agrees with a list on any marks and rollbacks" (steps: List<Step>, seed: u64) {
-  ordinary = steps.filter(step => step is not :intern_as(_, _))
+  ordinary = steps.filter(step => step is not :intern_as(_, _) and step is not :skip(_))
   expect_agreement_on_steps(ordinary + ordinary, u16.max_value(), u16.max_value(), seed)
 }
 
@@ -216,6 +228,7 @@ test "it agrees with a list as numbers are chosen and run out" (max_names: u8, s
       10 => Step.intern_as(name, :exactly(u32(last_number - rng.below(100))))
       11..=19 => Step.intern_as(name, :near(127))
       20..=69 => Step.intern_as(name, :near(i8(rng.between(-2, 3))))
+      70..=74 => Step.skip(:near(i8(rng.between(-2, 3))))
       else => Step.intern(name)
     }
   })

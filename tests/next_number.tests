@@ -1,0 +1,48 @@
+// Asking for the next number and going on from one, as the interner's users see it.
+
+import interner { Full, Interner, NumberClash }
+
+const last_number = 4_294_967_295
+
+test "the next number starts at 0, and rolling back doesn't lower it" {
+  var names = Interner()
+  expect names.next_number() == 0 and names.intern("\\voice").number == 0
+  mark = names.mark()
+  expect names.intern("soprano").number == 1
+  names.roll_back(mark)
+  expect names.next_number() == 2
+}
+
+test "going on from a number needs no room, never goes back, and isn't rolled back" {
+  var names = Interner(max_names: 1)
+  mark = names.mark()
+  _ = names.intern_as("a", 10)
+  expect names.next_number() == 11
+  for number in [5, 11] {
+    names.skip_to(number)
+    expect names.next_number() == 11
+  }
+
+  names.skip_to(500)
+  expect names.next_number() == 500 and names.size() == 1 and names.find("a")?.number == 10
+  expect names.intern("b") fails Full.too_many_names(1)
+
+  expect names.roll_back(mark) == 1 and names.next_number() == 500
+  expect names.intern_as("b", 499) fails NumberClash.unavailable(499)
+  expect names.intern("b").number == 500
+}
+
+test "a new interner can go on from the last number" {
+  var names = Interner()
+  names.skip_to(last_number)
+  expect names.intern("c").number == last_number and names.next_number() == last_number + 1
+}
+
+test "going on from beyond the last number leaves none for a new name" {
+  var names = Interner()
+  a = names.intern("a")
+  names.skip_to(last_number + 1)
+  expect names.intern("b") fails Full.out_of_numbers
+  expect names.intern_as("b", last_number) fails Full.out_of_numbers
+  expect names.intern("a") == a and names.intern_as("a", 0) == a
+}
