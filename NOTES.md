@@ -1,13 +1,7 @@
 # Notes
 
 ## Open questions
-- What should choosing a number do for a name that's already held with another one? The ticket
-  doesn't say. It's refused, with "the name already has number 10" if the chosen number is available.
-  Moving the name or giving it a second number would break rules 1 and 2, and returning the number
-  that it has would let a saved tree read wrongly with no warning.
-- Should loading also restore which number comes next? As the ticket has it, a loaded interner goes
-  on from the highest number that was loaded. So it gives again any higher ones that were forgotten
-  before the saving, and rule 3 doesn't span a restart. README.md warns of that.
+None.
 
 ## Rules that must always hold
 A name is *held* from when it's stored until a rollback forgets it, and so is its symbol.
@@ -25,7 +19,10 @@ A name is *held* from when it's stored until a rollback forgets it, and so is it
 8. Twenty million tokens of a few hundred thousand names take seconds at most.
 9. If I load an interner's held names with their numbers, in order, into a new interner with the same
    limits, nothing is refused, and each number reads back the name that it had.
-10. A program that never chooses a number gets the same answers, as fast, as if it couldn't.
+10. A program that never chooses or skips a number gets the same answers, as fast, as if it couldn't.
+11. If I load an interner's next number after its held names, no forgotten or skipped number ever
+    stands for a name there.
+12. The next number never falls, and going on from a number leaves every held symbol as it was.
 
 ## Other rules
 - Names are compared byte for byte, with no folding of case or Unicode forms. The empty name is a
@@ -36,11 +33,12 @@ A name is *held* from when it's stored until a rollback forgets it, and so is it
 - If there are several reasons to refuse a name, the refusal is for the last symbol number
   (4,294,967,295) first, then for a chosen number that isn't available, then for a name that has
   another number, then for `max_names`, and then for `max_store_size`.
-- A new name gets the number that I choose, or else the number after the highest ever given.
-- A number is available only if it's above the highest ever given. So one that was skipped, was
+- A new name gets the number that I choose, or else the next number, which is the one after the
+  highest ever given or skipped.
+- A number is available only if it isn't below the next number. So one that was skipped, was
   forgotten or belongs to another name isn't. How far numbers skip costs no time or memory.
 - Choosing the number that a held name already has returns its symbol and changes nothing, even when
-  there's no room or the last number has been given.
+  there's no room or no number is left. Choosing another for it is refused.
 - Rolling back forgets the held names that were stored after the mark was taken. Marks never expire,
   and can be used repeatedly and in any order.
 - Taking a mark is one step, and rolling back takes time in proportion to the names that it forgets.
@@ -51,3 +49,4 @@ A name is *held* from when it's stored until a rollback forgets it, and so is it
 - Another interner's symbol isn't caught: it's taken for the symbol that has the same number here.
   Nor is its mark: rolling back to one forgets the names from the number that was next there.
 - The seed is optional, and 0 by default.
+- Checking a saved file for damage is the caller's job.

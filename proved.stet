@@ -138,13 +138,30 @@ pub fn load_held_names(saved: Interner, seed: u64) -> Interner fails Full | Numb
   loaded
 }
 
+// Going on from the saved next number then changes no name, and leaves the same numbers to give.
+pub fn load(saved: Interner, seed: u64) -> Interner fails Full | NumberClash {
+  claim succeeds
+  claim if succeeds { result.next_number() == saved.next_number() }
+  claim if succeeds { result.size() == saved.size() and result.starts_with(saved) }
+  claim if succeeds {
+    every symbol: Symbol {
+      result.holds(symbol) == saved.holds(symbol)
+        and if saved.holds(symbol) { result.name(symbol) == saved.name(symbol) }
+    }
+  }
+
+  var loaded = load_held_names(saved, seed)
+  loaded.skip_to(saved.next_number())
+  loaded
+}
+
 // A number that was forgotten or skipped before the saving never stands for a name after loading.
 pub fn stays_unused_after_loading(saved: Interner, seed: u64, number: u32, later: [Step]) -> Bool
     fails Full | NumberClash {
   claim succeeds
   claim if succeeds and number < saved.next_number() and not saved.has_number(number) { result }
 
-  var loaded = load_held_names(saved, seed)
+  var loaded = load(saved, seed)
   take_steps(edit loaded, later)
   loaded.symbol_at(number) is none
 }

@@ -1,17 +1,23 @@
-// Saves an interner's names with their numbers, and loads them as it would after a restart.
+// Saves an interner's names and its next number, and loads them as it would after a restart.
 
 import bytes { Bytes }
-import interner { Interner }
+import interner { Interner, NextNumber }
 
-data SavedName is Bytes { number: u32, name: List<u8> }
+data SavedName { number: u32, name: List<u8> }
+data Saved is Bytes { held: List<SavedName>, next_number: NextNumber }
 
-fn save(names: Interner) -> List<SavedName> {
-  names.symbols().map(symbol => SavedName { number: symbol.number, name: names.name(symbol) })
+fn save(names: Interner) -> Saved {
+  held = names.symbols().map(symbol => {
+    SavedName { number: symbol.number, name: names.name(symbol) }
+  })
+
+  Saved { held, next_number: names.next_number() }
 }
 
-fn load(saved: [SavedName]) -> Interner {
+fn load(saved: Saved) -> Interner {
   var names = Interner()
-  for held in saved { _ = names.intern_as(held.name, held.number) }
+  for held in saved.held { _ = names.intern_as(held.name, held.number) }
+  names.skip_to(saved.next_number)
   names
 }
 
@@ -24,7 +30,7 @@ fn main() {
   tree = `\voice bass c`.words().map(word => names.intern(word).number)
   file = bytes.encode(save(names))
 
-  var loaded = load(bytes.try_decode<List<SavedName>>(file) else panic("the file is damaged"))
+  var loaded = load(bytes.try_decode<Saved>(file) else panic("the file is damaged"))
   for number in tree {
     symbol = loaded.symbol_at(number) else panic("{number} had been forgotten")
     Console.print("{number} is {loaded.name(symbol).utf8_lossy()}")

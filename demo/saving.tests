@@ -18,3 +18,10 @@ test "a number that was forgotten before saving isn't given to another name afte
   var loaded = load(save(names))
   expect loaded.intern("bass").number == 2 and loaded.symbol_at(1) is none
 }
+
+test "a file can say that no number is left" {
+  var names = Interner()
+  names.skip_to(4_294_967_296)
+  saved = bytes.try_decode<Saved>(bytes.encode(save(names))) else panic("the file is damaged")
+  expect load(saved).next_number() == 4_294_967_296
+}

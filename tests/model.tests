@@ -192,7 +192,9 @@ fn expect_agreement_on_steps(steps: [Step], max_names: u16, max_store_size: u16,
   for symbol in names.symbols() { _ = loaded.intern_as(names.name(symbol), symbol.number) }
   expect_same_names(loaded, model)
 
-  // It goes on as if there had been no restart.
+  // With the next number too, it goes on as if there had been no restart.
+  loaded.skip_to(names.next_number())
+  expect_same_names(loaded, model)
   expect_same_answer(edit loaded, edit model, "a name from after the restart")
 }
 
