@@ -82,3 +82,18 @@ test "names that were made to collide for one seed don't for another" {
   expect Set.of(names.map(name => known.hash(name))).size == 1
   expect Set.of(names.map(name => other.hash(name))).size == names.size
 }
+
+fn padded_names(size: Size, padding: Ascii) -> List<Text> {
+  List.filled_by(4096, number => "voice{number}".pad_end(size, padding))
+}
+
+// Random hashes would give 4,096 names 3,223 of 8,192 places, with a standard deviation of 21.
+fn home_count(hasher: Hasher, names: [Text]) -> Size {
+  Set.of(names.map(name => hasher.hash(name) % 8192)).size
+}
+
+test "padded names spread over a table with seeds that look like any other" {
+  seed: u64 = each(0x61c8_8646_80b5_83eb, 0xc391_0c8d_016b_07d6, 0x4059_09f1_d392_32f5)
+  names = padded_names(each(24, 32, 40, 41, 64, 100), each('\0', ' '))
+  expect 3223 - 100 < home_count(Hasher.new(seed), names) < 3223 + 100
+}
