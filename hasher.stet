@@ -1,6 +1,8 @@
 // Hashes names 16 bytes at a time, by multiplying two words and folding the product in half. It
 // isn't cryptographic.
 
+part proofs/hasher
+
 import splitmix
 import ./cell { ShortCell, is_medium, is_short, middle_word_at }
 

@@ -1,3 +1,5 @@
+import random
+
 test "every byte of a name affects its hash" {
   hasher = Hasher.new(0)
   for size in 1..=300 {
@@ -96,4 +98,74 @@ test "padded names spread over a table with seeds that look like any other" {
   seed: u64 = each(0x61c8_8646_80b5_83eb, 0xc391_0c8d_016b_07d6, 0x4059_09f1_d392_32f5)
   names = padded_names(each(24, 32, 40, 41, 64, 100), each('\0', ' '))
   expect 3223 - 100 < home_count(Hasher.new(seed), names) < 3223 + 100
+}
+
+// Undoes `splitmix.mix`.
+fn unmix(mixed: u64) -> u64 {
+  a = (mixed ^ (mixed >> 31) ^ (mixed >> 62)) *% 0x3196_42b2_d24d_8ec3
+  b = (a ^ (a >> 27) ^ (a >> 54)) *% 0x96de_1b17_3f11_9089
+  b ^ (b >> 30) ^ (b >> 60)
+}
+
+type Key = low | high
+
+// A random seed would never be a bad one, so this works back from the bits that a key is drawn as.
+fn seed_that_draws(key: Key, bits: u64) -> u64 {
+  unmix(bits) -% splitmix.increment *% (if key is :low { 1 } else { 2 })
+}
+
+test "a seed can be found for any draw" (bits: u64) {
+  var low = seed_that_draws(:low, bits), high = seed_that_draws(:high, bits)
+  _ = splitmix.next(edit high)
+  expect splitmix.next(edit low) == bits and splitmix.next(edit high) == bits
+}
+
+// Fields of one size, each with the same text around its counter.
+fn ordinary_names(edit rng: random.Rng) -> List<List<u8>> {
+  text = any_of(["", "voice", "second-violin-desk-", "флейта-", "第一小提琴", "𝄞𝄐é"], edit rng)
+  (before, after) = if rng.chance(0.5) { (text, "") } else { ("", text) }
+  padding: u8 = any_of([0, ' ', '0', '-', 0xff], edit rng)
+  (left, right) = (rng.below(3) * rng.below(20), rng.below(3) * rng.below(20))
+  spelling = rng.below(4)
+  List.filled_by(1024, number => {
+    counter = match spelling {
+      0 => number.zero_pad(4).into_bytes()
+      1 => number.hex(16).into_bytes()
+      2 => copy u64(number).le_bytes()[..]
+      else => copy u32(number).be_bytes()[..]
+    }
+
+    concat([List.filled(left, padding), before, counter, after, List.filled(right, padding)])
+  })
+}
+
+fn any_of<T: Copy>(choices: [T], edit rng: random.Rng) -> T { choices[rng.below(choices.size)] }
+
+// Every word of a name that the hash might read.
+fn words_of(name: [u8]) -> List<u64> {
+  if is_short(name) { return [ShortCell.of(name).low, ShortCell.of(name).high] }
+  List.filled_by(name.size - 7, at => name.load_le64(at))
+}
+
+// Multiplying by one of these loses or barely mixes the other factor's bits.
+fn poor_factor(edit rng: random.Rng) -> u64 {
+  any_of(
+    [
+      0,
+      u64.max_value(),
+      1 << rng.below(64),
+      u64.max_value() / any_of<u64>([3, 5, 15, 17, 255, 257], edit rng),
+    ],
+    edit rng,
+  )
+}
+
+test "no seed crowds text, counters or padded fields, even one that's aimed at them" (draw: u64) {
+  var rng = random.new(draw)
+  names = ordinary_names(edit rng)
+  bits = any_of(words_of(names[0]), edit rng) ^ poor_factor(edit rng)
+  hasher = Hasher.new(seed_that_draws(any_of(Key.all, edit rng), bits))
+
+  // Random hashes would hit 806 different places, with a standard deviation of 11.
+  expect Set.of(names.map(name => hasher.hash(name) % 2048)).size > 700
 }
