@@ -23,6 +23,8 @@ A name is *held* from when it's stored until a rollback forgets it, and so is it
 11. If I load an interner's next number after its held names, no forgotten or skipped number ever
     stands for a name there.
 12. The next number never falls, and going on from a number leaves every held symbol as it was.
+13. No seed makes plain text, counters or padded fields slow. Names that were made to collide for a
+    known seed may be.
 
 ## Other rules
 - Names are compared byte for byte, with no folding of case or Unicode forms. The empty name is a

@@ -1,5 +1,9 @@
 // Hashes names 16 bytes at a time, by multiplying two words and folding the product in half. It
 // isn't cryptographic.
+//
+// Each word is first combined with a key. One that equals its key makes the product 0, and so loses
+// the other word. So a key never looks like text or padding, whatever the seed. The state could
+// look like anything, so it's kept out of that product.
 
 part proofs/hasher
 
@@ -10,10 +14,17 @@ pub data Hasher { low_key: u64, high_key: u64, multiplier: u64 }
 
 pub fn Hasher.new(seed: u64) -> Hasher {
   var state = seed
-  low_key = splitmix.next(edit state)
-  high_key = splitmix.next(edit state)
+  low_key = key_from(splitmix.next(edit state))
+  high_key = key_from(splitmix.next(edit state))
   Hasher { low_key, high_key, multiplier: splitmix.increment }
 }
+
+const top_bits: u64 = 0xc0c0_c0c0_c0c0_c0c0
+const unlike_text: u64 = 0x8040_0080_40c0_c000
+
+// A byte's top two bits say whether it's ASCII, starts a longer character or goes on with one. A
+// key has them in an order that no text has, and its other 48 bits are random.
+fn key_from(bits: u64) -> u64 { (bits & ~top_bits) | unlike_text }
 
 pub fn Hasher.hash(self, name: [u8]) -> u32 {
   if is_short(name) { return @hash_short(ShortCell.of(name)) }
@@ -22,16 +33,15 @@ pub fn Hasher.hash(self, name: [u8]) -> u32 {
 
 // Hashes a short name that's already in its cell.
 pub inline fn Hasher.hash_short(self, cell: ShortCell) -> u32 {
-  @finish(fold(cell.low ^ @low_key, cell.high ^ @high_key))
+  finish(@mix(0, cell.low, cell.high))
 }
 
-// The two ends are mixed side by side, and then with each other and the middle.
+// The two ends, and then the middle with the size.
 pub inline fn Hasher.hash_medium(self, name: [u8]) -> u32 {
   require is_medium(name)
 
-  start = @mix_block(@high_key, name, 0) ^ u64(name.size)
-  end = @mix_block(@high_key, name, name.size - 16)
-  @finish(fold(start ^ name.load_le64(middle_word_at(name)), end))
+  ends = @mix_block(@mix_block(0, name, 0), name, name.size - 16)
+  finish(@mix(ends, name.load_le64(middle_word_at(name)), u64(name.size)))
 }
 
 pub inline fn Hasher.hash_long(self, name: [u8]) -> u32 {
@@ -39,18 +49,24 @@ pub inline fn Hasher.hash_long(self, name: [u8]) -> u32 {
 
   // The last block may overlap the one before it, so there's never a partial one.
   last = name.size - 16
-  var state = @high_key
+  var state = u64(name.size)
   for at in 0..last by 16 { state = @mix_block(state, name, at) }
-  @finish(@mix_block(state, name, last) ^ u64(name.size))
+  finish(@mix_block(state, name, last))
 }
 
 inline fn Hasher.mix_block(self, state: u64, name: [u8], at: Size) -> u64 {
   require at + 16 <= name.size
 
-  fold(name.load_le64(at) ^ @low_key, name.load_le64(at + 8) ^ state)
+  @mix(state, name.load_le64(at), name.load_le64(at + 8))
 }
 
-// A second round spreads out names that differ only by a counter, which would otherwise cluster.
-fn Hasher.finish(self, state: u64) -> u32 { u32((state *% @multiplier) >> 32) }
+// The second multiplication spreads out names that differ only by a counter, which would otherwise
+// cluster. Its multiplier is odd, so no later word can erase the state.
+inline fn Hasher.mix(self, state: u64, low: u64, high: u64) -> u64 {
+  (state ^ fold(low ^ @low_key, high ^ @high_key)) *% @multiplier
+}
+
+// A product's high half is the better mixed.
+fn finish(state: u64) -> u32 { u32(state >> 32) }
 
 fn fold(a: u64, b: u64) -> u64 { (a *% b) ^ a.mul_high(b) }

@@ -68,14 +68,15 @@ test "the order of a name's parts affects its hash" {
 // A word that equals its key makes a product 0, whatever the other word is.
 test "names that were made to collide for one seed don't for another" {
   known = Hasher.new(0)
-  (size, key_at, key) = each(
-    (15, 7, known.high_key),
-    (32, 16, known.low_key),
-    (32, 24, known.high_key),
-    (64, 48, known.low_key),
+  (size, key_at, key, lost_at) = each(
+    (15, 7, known.high_key, 0),
+    (32, 16, known.low_key, 24),
+    (32, 24, known.high_key, 20),
+    (64, 48, known.low_key, 56),
   )
   names = List.filled_by(100, number => {
-    var name = List.filled(size, u8(number))
+    var name = List.filled(size, u8('a'))
+    name[lost_at] = u8(number)
     name.store_le64(key_at, key)
     name
   })

@@ -255,11 +255,11 @@ test "the seed that an interner is given affects its hashes" {
 // These pairs were found by search, so they'll need replacing if the hash function changes.
 test "names whose real hashes collide get different symbols" {
   (first, second) = each(
-    ("voice154518", "voice190352"),
-    ("voice184466", "second-violin-desk-194517"),
-    ("second-violin-desk-113729", "voice144045"),
-    ("second-violin-desk-218201", "second-violin-desk-277498"),
-    ("parts/winds/second-movement/andante/182644", "parts/winds/second-movement/andante/201464"),
+    ("voice103209", "voice107827"),
+    ("voice109624", "second-violin-desk-154391"),
+    ("second-violin-desk-133885", "voice234489"),
+    ("second-violin-desk-133609", "second-violin-desk-158778"),
+    ("parts/winds/second-movement/andante/105084", "parts/winds/second-movement/andante/136389"),
   )
 
   var names = Interner()

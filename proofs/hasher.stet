@@ -10,6 +10,29 @@ pub proof fn no_seed_cancels_text_or_padding(seed: u64, word: u64, padding: u8) 
 
   spec hasher = Hasher.new(seed)
   claim not is_lossy(word ^ hasher.low_key) and not is_lossy(word ^ hasher.high_key)
+
+  key_is_not_cancelled(hasher.low_key, word, padding)
+  key_is_not_cancelled(hasher.high_key, word, padding)
+}
+
+proof fn key_is_not_cancelled(key: u64, word: u64, padding: u8) {
+  require key & top_bits == unlike_text
+  require could_be_utf8(word) or is_padded_ascii(word, padding)
+  claim not is_lossy(word ^ key)
+
+  // Only each byte's top two bits matter.
+  top_bits_stay_lossy(word ^ key)
+  prove (word ^ key) & top_bits == (word & top_bits) ^ unlike_text
+  text_is_unlike_key(word, padding)
+}
+
+proof fn top_bits_stay_lossy(factor: u64) {
+  claim if is_lossy(factor) { is_lossy(factor & top_bits) }
+}
+
+proof fn text_is_unlike_key(word: u64, padding: u8) {
+  require could_be_utf8(word) or is_padded_ascii(word, padding)
+  claim not is_lossy((word & top_bits) ^ unlike_text)
 }
 
 // Whether a factor repeats every 16 bits. A product with 0 or with all ones always folds to the
