@@ -21,9 +21,17 @@ pub fn Numbering.new() -> Numbering { Numbering { before_gap: 0, after_gap: [], 
 pub fn Numbering.size(self) -> Size { @before_gap + @after_gap.size }
 
 pub inline fn Numbering.number_at(self, index: Size) -> u32 {
-  require index < @size()
+  proved require index < @size()
 
-  if index < @before_gap { u32(index) } else { @after_gap[index - @before_gap] }
+  if index < @before_gap { u32(index) } else { @number_after_gap(index) }
+}
+
+// This isn't inline, since an importer is warned of any guard that's inlined into its code, and
+// only the claims show that this one can't fail.
+fn Numbering.number_after_gap(self, index: Size) -> u32 {
+  proved require @before_gap <= index < @size()
+
+  @after_gap[index - @before_gap]
 }
 
 // Returns none if the number was dropped or skipped, or hasn't been given yet.
