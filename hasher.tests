@@ -1,4 +1,5 @@
 import random
+import ./bench/colliding { NameSize, colliding_name }
 
 test "every byte of a name affects its hash" {
   hasher = Hasher.new(0)
@@ -169,4 +170,12 @@ test "no seed crowds text, counters or padded fields, even one that's aimed at t
 
   // Random hashes would hit 806 different places, with a standard deviation of 11.
   expect Set.of(names.map(name => hasher.hash(name) % 2048)).size > 700
+}
+
+// Otherwise a change to the hash would leave bench/hostile.stet timing harmless names.
+test "the names that the README's worst times are for all have one hash" {
+  size: NameSize = each(15, 32, 40, 64, 208)
+  names = List.filled_by(300, number => colliding_name(size, u32(1000 * number)))
+  expect Set.of(names).size == names.size
+  expect Set.of(names.map(name => Hasher.new(0).hash(name))).size == 1
 }
