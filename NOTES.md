@@ -16,7 +16,8 @@ A name is *held* from when it's stored until a rollback forgets it, and so is it
 6. Rolling back gives back exactly the room that the forgotten names took. It never fails, and never
    brings a name back.
 7. Each name is stored once, with no allocation of its own, and growing never rereads the text.
-8. Twenty million tokens of a few hundred thousand names take seconds at most.
+8. Twenty million tokens of a few hundred thousand names take seconds at most, as machine code or
+   WebAssembly. JavaScript gives the same answers, but needn't be as fast or as small.
 9. If I load an interner's held names with their numbers, in order, into a new interner with the same
    limits, nothing is refused, and each number reads back the name that it had.
 10. A program that never chooses or skips a number gets the same answers, as fast, as if it couldn't.
