@@ -1,7 +1,9 @@
 # Notes
 
 ## Open questions
-None.
+- Does rule 13 have to cover text that someone searched out for a known seed? The ticket excepts only
+  binary names. But whoever knows the seed can try texts until enough fall in one part of a table,
+  with any hash. So the rule excepts those too, and README.md advises a random seed.
 
 ## Rules that must always hold
 A name is *held* from when it's stored until a rollback forgets it, and so is its symbol.
