@@ -172,6 +172,13 @@ test "no seed crowds text, counters or padded fields, even one that's aimed at t
   expect Set.of(names.map(name => hasher.hash(name) % 2048)).size > 700
 }
 
+// This seed's key leaves "voice" as a factor with only nine bits set.
+test "a counter spreads over a table even if it's multiplied by very few bits" {
+  hasher = Hasher.new(716_853_896_071_605_028)
+  names = List.filled_by(1024, number => concat(["voice", u64(number).le_bytes()]))
+  expect Set.of(names.map(name => hasher.hash(name) % 2048)).size > 700
+}
+
 // Otherwise a change to the hash would leave bench/hostile.stet timing harmless names.
 test "the names that the README's worst times are for all have one hash" {
   size: NameSize = each(15, 32, 40, 64, 208)
