@@ -33,7 +33,7 @@ pub fn Hasher.hash(self, name: [u8]) -> u32 {
 
 // Hashes a short name that's already in its cell.
 pub inline fn Hasher.hash_short(self, cell: ShortCell) -> u32 {
-  finish(@mix(0, cell.low, cell.high))
+  @finish(@mix(0, cell.low, cell.high))
 }
 
 // The two ends, and then the middle with the size.
@@ -41,7 +41,7 @@ pub inline fn Hasher.hash_medium(self, name: [u8]) -> u32 {
   require is_medium(name)
 
   ends = @mix_block(@mix_block(0, name, 0), name, name.size - 16)
-  finish(@mix(ends, name.load_le64(middle_word_at(name)), u64(name.size)))
+  @finish(@mix(ends, name.load_le64(middle_word_at(name)), u64(name.size)))
 }
 
 pub inline fn Hasher.hash_long(self, name: [u8]) -> u32 {
@@ -51,7 +51,7 @@ pub inline fn Hasher.hash_long(self, name: [u8]) -> u32 {
   last = name.size - 16
   var state = u64(name.size)
   for at in 0..last by 16 { state = @mix_block(state, name, at) }
-  finish(@mix_block(state, name, last))
+  @finish(@mix_block(state, name, last))
 }
 
 inline fn Hasher.mix_block(self, state: u64, name: [u8], at: Size) -> u64 {
@@ -60,13 +60,13 @@ inline fn Hasher.mix_block(self, state: u64, name: [u8], at: Size) -> u64 {
   @mix(state, name.load_le64(at), name.load_le64(at + 8))
 }
 
-// The second multiplication spreads out names that differ only by a counter, which would otherwise
-// cluster. Its multiplier is odd, so no later word can erase the state.
+// The multiplier is odd, so no later word can erase the state.
 inline fn Hasher.mix(self, state: u64, low: u64, high: u64) -> u64 {
   (state ^ fold(low ^ @low_key, high ^ @high_key)) *% @multiplier
 }
 
-// A product's high half is the better mixed.
-fn finish(state: u64) -> u32 { u32(state >> 32) }
+// A last round spreads out names that differ only by a counter. They'd otherwise cluster if the
+// word beside it came close to its key.
+fn Hasher.finish(self, state: u64) -> u32 { u32(((state ^ (state >> 32)) *% @multiplier) >> 32) }
 
 fn fold(a: u64, b: u64) -> u64 { (a *% b) ^ a.mul_high(b) }

@@ -255,11 +255,11 @@ test "the seed that an interner is given affects its hashes" {
 // These pairs were found by search, so they'll need replacing if the hash function changes.
 test "names whose real hashes collide get different symbols" {
   (first, second) = each(
-    ("voice103209", "voice107827"),
-    ("voice109624", "second-violin-desk-154391"),
-    ("second-violin-desk-133885", "voice234489"),
-    ("second-violin-desk-133609", "second-violin-desk-158778"),
-    ("parts/winds/second-movement/andante/105084", "parts/winds/second-movement/andante/136389"),
+    ("voice172696", "voice206028"),
+    ("voice108050", "second-violin-desk-122168"),
+    ("second-violin-desk-143441", "voice222642"),
+    ("second-violin-desk-143753", "second-violin-desk-164287"),
+    ("parts/winds/second-movement/andante/154089", "parts/winds/second-movement/andante/188559"),
   )
 
   var names = Interner()
