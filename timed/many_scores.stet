@@ -1,5 +1,5 @@
 // Rolls back at full size: score after score on top of a large library, one rollback that forgets
-// far more names than it keeps, and a numbering with 100,000 gaps. test/many_scores.sh runs it.
+// far more names than it keeps, and a numbering with 100,000 gaps. test/timed.sh runs it.
 
 import interner { Interner }
 import unix { Process }

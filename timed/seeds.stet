@@ -1,4 +1,4 @@
-// Times ordinary names with awkward seeds, against seed 0. test/seeds.sh runs it.
+// Times ordinary names with awkward seeds, against seed 0. test/timed.sh runs it.
 
 import interner { Interner }
 import ../test/support/checks { check }
