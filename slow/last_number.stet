@@ -2,9 +2,7 @@
 // minutes, so the gate doesn't run it. Build it with `stet build slow/last_number.stet`.
 
 import interner { Interner }
-import ../test/support/checks { check }
-
-const last_number = 4_294_967_295
+import ../test/support/helpers { check, last_number }
 
 fn is_out_of_numbers(edit names: Interner, name: Str) -> Bool {
   _ = names.intern(name) catch full { return full == :out_of_numbers }

@@ -2,14 +2,7 @@
 
 import interner { Full, Interner, NumberClash }
 import sim
-
-const last_number = 4_294_967_295
-
-fn numbers(names: Interner) -> List<u32> { names.symbols().map(symbol => symbol.number) }
-
-fn reads_back(names: Interner, number: Int, name: [u8]) -> Bool {
-  names.symbol_at(number) is some(symbol) and names.name(symbol) == name
-}
+import ./support/helpers { last_number, numbers, reads_back }
 
 test "a name gets the number that's chosen, and ordinary interning goes on from the highest" {
   var names = Interner()

@@ -4,7 +4,7 @@
 import interner { Interner, Symbol }
 import random
 import ../bench/score { make_score }
-import ./support/checks { check }
+import ./support/helpers { check }
 
 fn main() {
   check_score()

@@ -2,7 +2,7 @@
 // symbol, and a rollback there. It needs about 4.4 GB of memory.
 
 import interner { Interner }
-import ./support/checks { check }
+import ./support/helpers { check }
 
 const name_count = 4400
 const name_size = 1_000_000

@@ -3,7 +3,7 @@
 // and too short to get that far.
 
 import interner { Interner }
-import ./support/checks { check }
+import ./support/helpers { check }
 
 const name_count = 3_000_000
 

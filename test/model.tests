@@ -3,6 +3,7 @@
 import interner { Full, Interner, Mark, NumberClash, Symbol }
 import random
 import ../bench/score { make_score }
+import ./support/helpers { last_number }
 
 // `marks_before` counts the marks that had been taken when the name was stored.
 type Held { name: List<u8>, number: Int, marks_before: Int }
@@ -21,8 +22,6 @@ fn Model.find(self, name: [u8]) -> Int? { @held.first_where(known => known.name 
 fn Model.store_size(self) -> Int {
   @held.map(known => known.name.size).filter(size => size > 15).sum()
 }
-
-const last_number = 4_294_967_295
 
 type Answer = symbol(Int) | refused(Full) | clashed(NumberClash)
 

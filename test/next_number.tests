@@ -1,8 +1,7 @@
 // Asking for the next number and going on from one, as the interner's users see it.
 
 import interner { Full, Interner, NumberClash }
-
-const last_number = 4_294_967_295
+import ./support/helpers { last_number, numbers }
 
 test "the next number starts at 0, and rolling back doesn't lower it" {
   var names = Interner()
@@ -69,7 +68,7 @@ test "a forgotten number stays unused after loading, unless only the names were 
   var loaded = load(names)
   expect loaded.intern_as("soprano", 1) fails NumberClash.unavailable(1)
   expect loaded.intern("bass").number == 2 and loaded.symbol_at(1) is none
-  expect loaded.symbols().map(symbol => symbol.number) == [0, 2]
+  expect numbers(loaded) == [0, 2]
 
   var names_alone = load_names(names)
   expect names_alone.intern("bass").number == 1

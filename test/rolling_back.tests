@@ -3,12 +3,7 @@
 import interner { Interner }
 import sim
 import tasks
-
-fn numbers(names: Interner) -> List<u32> { names.symbols().map(symbol => symbol.number) }
-
-fn reads_back(names: Interner, number: Int, name: [u8]) -> Bool {
-  names.symbol_at(number) is some(symbol) and names.name(symbol) == name
-}
+import ./support/helpers { numbers, reads_back }
 
 test "rolling back forgets the names that were stored after the mark, and skips their numbers" {
   var names = Interner()

@@ -1,13 +1,13 @@
 // Interns 300,000 names with numbers that are spread over nearly all 32 bits.
 
 import interner { Interner }
-import ./support/checks { check }
+import ./support/helpers { check, varied_name }
 
 const count = 300_000
 const spacing = 14_000
 
 fn main() {
-  all = List.filled_by(count, at => at.to_radix(36, 5).pad_end(5 + at % 96, '-'))
+  all = List.filled_by(count, varied_name)
 
   start = Clock.monotonic()
   var names = Interner()

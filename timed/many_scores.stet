@@ -3,7 +3,7 @@
 
 import interner { Interner }
 import unix { Process }
-import ../test/support/checks { check }
+import ../test/support/helpers { check, varied_name }
 
 fn main() {
   // This comes first, since it watches the program's peak memory.
@@ -12,13 +12,10 @@ fn main() {
   check_many_gaps()
 }
 
-// Each number has a different name, of 5 to 100 bytes.
-fn name_for(number: Int) -> Text { number.to_radix(36, 5).pad_end(5 + number % 96, '-') }
-
 // Interns the names for `count` numbers from `first` on, which have to be the next ones.
 fn intern_new(edit names: Interner, first: Int, count: Int) {
   for number in first..first + count {
-    check(names.intern(name_for(number)).number == number, "a new name gets the next number")
+    check(names.intern(varied_name(number)).number == number, "a new name gets the next number")
   }
 }
 
@@ -51,7 +48,7 @@ fn check_score_after_score() {
   check(growth < 1_000_000, "later scores reuse the room")
 
   check(names.size() == 300_000, "only the library is left")
-  for number in 0..300_000 { check_held(names, number, name_for(number)) }
+  for number in 0..300_000 { check_held(names, number, varied_name(number)) }
   intern_new(edit names, 4_300_000, 1)
 }
 
@@ -65,7 +62,7 @@ fn check_large_rollback() {
   check(names.roll_back(mark) == 300_000, "the later names are forgotten")
   for number, name in kept { check_held(names, number, name) }
   for number in 1000..301_000 {
-    check(names.find(name_for(number)) is none, "a forgotten name isn't found")
+    check(names.find(varied_name(number)) is none, "a forgotten name isn't found")
   }
 
   intern_new(edit names, 301_000, 1)
@@ -85,7 +82,7 @@ fn check_many_gaps() {
   check(symbols.size == 100_000, "a name is left from each round")
   for round, symbol in symbols {
     check(symbol.number == 201 * round, "the symbols are listed in order")
-    check_held(names, symbol.number, name_for(symbol.number))
+    check_held(names, symbol.number, varied_name(symbol.number))
   }
 
   elapsed = Clock.monotonic() - start

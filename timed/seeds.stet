@@ -1,7 +1,7 @@
 // Times ordinary names with awkward seeds, against seed 0. test/timed.sh runs it.
 
 import interner { Interner }
-import ../test/support/checks { check }
+import ../test/support/helpers { check }
 
 const name_count = 300_000
 
