@@ -1,5 +1,6 @@
 import sim
 import tasks
+import ./test/support/helpers { long_path }
 
 test "a name gets one symbol, which gives the name back" {
   var names = Interner()
@@ -38,8 +39,6 @@ test "symbols are ordered by when their names were first seen" {
   alto = names.intern("alto")
   expect tenor < alto and [alto, tenor].sorted() == [tenor, alto]
 }
-
-const long_path = "parts/winds/second-movement/andante.score"
 
 test "a copy knows the symbols that were made before it, and then goes its own way" {
   var names = Interner()
@@ -213,29 +212,6 @@ test "a name that would pass both limits is refused for max_names" {
 test "an interner with no room refuses even the empty name" {
   var names = Interner(max_names: 0)
   expect names.intern("") fails :too_many_names(0)
-}
-
-test "once the last number has been given, every new name is refused, even after a rollback" {
-  var names = Interner()
-  a = names.intern("a")
-  names.skip_to(4_294_967_295)
-  mark = names.mark()
-  b = names.intern("b")
-  expect b.number == 4_294_967_295 and names.name(b).utf8() == "b"
-  expect names.intern("c") fails :out_of_numbers
-  expect names.intern("a") == a and names.intern("b") == b
-
-  expect names.roll_back(names.mark()) == 0 and names.symbol_at(4_294_967_295) == b
-  expect names.roll_back(mark) == 1
-  expect names.intern("b") fails :out_of_numbers
-  expect names.name(a).utf8() == "a" and names.symbols() == [a]
-}
-
-test "running out of numbers comes ahead of the other refusals" {
-  var names = Interner(max_names: each(1, 2), max_store_size: each(41, 100))
-  names.skip_to(4_294_967_295)
-  _ = names.intern(long_path)
-  expect names.intern(long_path + "2") fails :out_of_numbers
 }
 
 test "the limits are as high as they can be, unless they're given" {

@@ -1,5 +1,5 @@
-// Really gives out every symbol number, where interner.tests skips to the last one. It takes a few
-// minutes, so the gate doesn't run it. Build it with `stet build slow/last_number.stet`.
+// Really gives out every symbol number, where test/last_number.tests skips to the last. It takes a
+// few minutes, so the gate doesn't run it. Build it with `stet build slow/last_number.stet`.
 
 import interner { Interner }
 import ../test/support/helpers { check, last_number }

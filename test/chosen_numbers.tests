@@ -73,16 +73,6 @@ test "a name with a chosen number is forgotten by a mark from before it, and by 
   expect names.intern("d").number == 1002
 }
 
-test "the last number can be chosen, and then every new name is refused" {
-  var names = Interner()
-  a = names.intern_as("a", last_number)
-  expect a.number == last_number and reads_back(names, last_number, "a")
-  expect names.intern("b") fails Full.out_of_numbers
-  expect names.intern_as("b", each(9, last_number)) fails Full.out_of_numbers
-  expect names.intern_as("a", 9) fails Full.out_of_numbers
-  expect names.intern("a") == a and names.intern_as("a", last_number) == a
-}
-
 fn bytes_to_intern_as(number: u32) -> Int {
   var names = Interner()
   sim.bytes_allocated(() => { _ = names.intern_as("a", number) })
@@ -90,26 +80,6 @@ fn bytes_to_intern_as(number: u32) -> Int {
 
 test "skipping every number takes no more memory than skipping one" {
   expect bytes_to_intern_as(last_number) == bytes_to_intern_as(1)
-}
-
-test "names that are loaded with their numbers keep them, whatever gaps the rollbacks left" {
-  var names = Interner()
-  for at in 0..3000 { _ = names.intern("library-{at}") }
-  for score in 0..1000 {
-    mark = names.mark()
-    for at in 0..200 { _ = names.intern("score-{score}-{at}") }
-    names.roll_back(mark)
-    _ = names.intern("kept-{score}".pad_end(score % 100))
-  }
-
-  expected = List.filled_by(4000, at => u32(if at < 3000 { at } else { 3200 + 201 * (at - 3000) }))
-  expect numbers(names) == expected and expected.last() == 203_999
-
-  var loaded = Interner(seed: 7)
-  for symbol in names.symbols() { _ = loaded.intern_as(names.name(symbol), symbol.number) }
-  expect numbers(loaded) == expected
-  for symbol in names.symbols() { expect reads_back(loaded, symbol.number, names.name(symbol)) }
-  expect names.intern("new").number == 204_000 and loaded.intern("new").number == 204_000
 }
 
 test "a refusal says which number is in the way" {

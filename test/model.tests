@@ -3,7 +3,7 @@
 import interner { Full, Interner, Mark, NumberClash, Symbol }
 import random
 import ../bench/score { make_score }
-import ./support/helpers { last_number }
+import ./support/helpers { last_number, load_names }
 
 // `marks_before` counts the marks that had been taken when the name was stored.
 type Held { name: List<u8>, number: Int, marks_before: Int }
@@ -187,8 +187,7 @@ fn expect_agreement_on_steps(steps: [Step], max_names: u16, max_store_size: u16,
     expect (names.symbol_at(symbol.number) == symbol) == is_held
   }
 
-  var loaded = Interner(max_names, max_store_size, ~seed)
-  for symbol in names.symbols() { _ = loaded.intern_as(names.name(symbol), symbol.number) }
+  var loaded = load_names(names, ~seed)
   expect_same_names(loaded, model)
 
   // With the next number too, it goes on as if there had been no restart.

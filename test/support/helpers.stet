@@ -4,6 +4,9 @@ import interner { Interner }
 
 pub const last_number = 4_294_967_295
 
+// This has 41 bytes, so it's just long enough to go in the store.
+pub const long_path = "parts/winds/second-movement/andante.score"
+
 // A program's form of `expect`.
 pub fn check(holds: Bool, rule: Str) {
   if not holds { panic("broken: {rule}") }
@@ -14,6 +17,13 @@ pub fn numbers(names: Interner) -> List<u32> { names.symbols().map(symbol => sym
 
 pub fn reads_back(names: Interner, number: Int, name: [u8]) -> Bool {
   names.symbol_at(number) is some(symbol) and names.name(symbol) == name
+}
+
+// A new interner with the same limits and held names, but without the saved next number.
+pub fn load_names(saved: Interner, seed: u64 = 0) -> Interner {
+  var loaded = Interner(saved.max_names, saved.max_store_size, seed)
+  for symbol in saved.symbols() { _ = loaded.intern_as(saved.name(symbol), symbol.number) }
+  loaded
 }
 
 // Each counter has a different name, of 5 to 100 bytes.
