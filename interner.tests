@@ -1,61 +1,8 @@
+// The store, the tables and colliding hashes, which these tests reach through the interner's
+// private fields. What its users see is tested in test/, with a file for each subject.
+
 import sim
-import tasks
 import ./test/support/helpers { long_path }
-
-test "a name gets one symbol, which gives the name back" {
-  var names = Interner()
-  clef = names.intern("\\clef")
-  expect names.intern("\\clef") == clef and names.name(clef).utf8() == "\\clef"
-  expect names.intern("\\Clef") != clef and names.size() == 2
-}
-
-test "find doesn't add a name" {
-  var names = Interner()
-  name = each("", "alto", "\\begin-crescendo-poco-a-poco")
-  expect names.find(name) is none and names.size() == 0
-  symbol = names.intern(name)
-  expect names.find(name) == symbol
-}
-
-test "symbols are 32-bit numbers that count up from 0" {
-  var names = Interner()
-  symbols = ["soprano", "alto", "soprano", "tenor"].map(name => names.intern(name))
-  expect symbols.map(symbol => symbol.number) == [0, 1, 0, 2]
-  expect names.symbol_at(2) == symbols[3]
-  expect names.symbol_at(each(-1, 3, 1 << 32)) is none
-}
-
-test "the symbols that are held can be listed" {
-  var names = Interner()
-  expect names.symbols().is_empty()
-  symbols = ["tenor", "alto", "tenor"].map(name => names.intern(name))
-  expect names.symbols() == symbols[..2] and symbols.all(symbol => names.holds(symbol))
-  expect not names.holds(Symbol { number: 2 })
-}
-
-test "symbols are ordered by when their names were first seen" {
-  var names = Interner()
-  tenor = names.intern("tenor")
-  alto = names.intern("alto")
-  expect tenor < alto and [alto, tenor].sorted() == [tenor, alto]
-}
-
-test "a copy knows the symbols that were made before it, and then goes its own way" {
-  var names = Interner()
-  name = each("alto", "\\begin-crescendo", long_path)
-  symbol = names.intern(name)
-
-  var other = copy names
-  expect other.intern("tenor").number == 1 and names.find("tenor") is none
-  expect other.find(name) == symbol and other.name(symbol).utf8() == name
-}
-
-test "asking for the name of a number that isn't in use panics" {
-  var other = Interner()
-  foreign = other.intern("alto")
-  sim.allow_panics(1)
-  expect tasks.isolated(() => Interner().name(foreign).size) fails tasks.StopReport { .. }
-}
 
 test "only names of over 40 bytes go in the store, end to end and once each" {
   var names = Interner()
@@ -64,15 +11,6 @@ test "only names of over 40 bytes go in the store, end to end and once each" {
   }
 
   expect names.store == "{long_path}{long_path}2".bytes
-}
-
-test "names of over 15 bytes count toward the store's size, once each" {
-  var names = Interner()
-  for name in ["\\begin-crescendo", "\\breathe.gently", long_path, "\\begin-crescendo"] {
-    _ = names.intern(name)
-  }
-
-  expect names.store_size() == 16 + 41
 }
 
 // A multiplier of 0 gives every name the same hash.
@@ -181,47 +119,6 @@ test "only the few calls that double a list allocate" {
 
   // The three tables, the store and the lists by number each double about ten times.
   expect 0 < allocating_calls <= 50
-}
-
-test "at its limit on names, it refuses new ones and still knows the old ones" {
-  var names = Interner(max_names: 2)
-  alto = names.intern("alto")
-  crescendo = names.intern("\\begin-crescendo")
-  expect names.intern(each("tenor", "\\begin-diminuendo")) fails :too_many_names(2)
-  expect names.size() == 2 and names.store_size() == 16
-  expect names.intern("alto") == alto and names.intern("\\begin-crescendo") == crescendo
-  expect names.name(alto).utf8() == "alto" and names.name(crescendo).utf8() == "\\begin-crescendo"
-}
-
-test "the store can be filled to its last byte, and short names fit even then" {
-  var names = Interner(max_store_size: 32)
-  crescendo = names.intern("\\begin-crescendo")
-  expect names.intern("\\begin-diminuendo") fails :store_full(32)
-  expect names.find("\\begin-diminuendo") is none
-  expect names.intern("\\begin-glissando").number == 1 and names.store_size() == 32
-  expect names.intern("\\breathe.gently").number == 2
-  expect names.name(crescendo).utf8() == "\\begin-crescendo"
-}
-
-test "a name that would pass both limits is refused for max_names" {
-  var names = Interner(max_names: 1, max_store_size: 41)
-  _ = names.intern(long_path)
-  expect names.intern(long_path + "2") fails :too_many_names(1)
-}
-
-test "an interner with no room refuses even the empty name" {
-  var names = Interner(max_names: 0)
-  expect names.intern("") fails :too_many_names(0)
-}
-
-test "the limits are as high as they can be, unless they're given" {
-  expect Interner().max_names == 1 << 31 and Interner().max_store_size == Size.max_items()
-}
-
-test "a refusal names the limit" {
-  expect "{Full.too_many_names(2)}" == "no room for another name: max_names is 2"
-  expect "{Full.store_full(32)}" == "no room for a name this long: max_store_size is 32"
-  expect "{Full.out_of_numbers}" == "no room for another name: every symbol number has been used"
 }
 
 test "the seed that an interner is given affects its hashes" {

@@ -36,35 +36,6 @@ test "marks can be used repeatedly and in any order" {
   expect names.roll_back(inner) == 0 and numbers(names) == [0]
 }
 
-test "forgotten names count toward neither limit" {
-  var names = Interner(max_names: 3, max_store_size: 57)
-  expect names.intern("a".repeat(16)).number == 0
-  mark = names.mark()
-  expect names.intern("b".repeat(41)).number == 1
-  expect names.intern("c".repeat(16)) fails :store_full(57)
-  expect names.intern("x").number == 2
-  expect names.intern("y") fails :too_many_names(3)
-
-  expect names.roll_back(mark) == 2 and names.size() == 1 and names.store_size() == 16
-  expect names.intern("d".repeat(42)) fails :store_full(57)
-  expect names.intern("d".repeat(41)).number == 3 and names.intern("y").number == 4
-  expect reads_back(names, 0, "a".repeat(16))
-  expect reads_back(names, 3, "d".repeat(41)) and reads_back(names, 4, "y")
-}
-
-test "a copy can use the marks from before it, and each rolls back alone" {
-  var names = Interner()
-  expect names.intern("a").number == 0
-  mark = names.mark()
-  expect names.intern("b").number == 1
-  var other = copy names
-
-  expect names.roll_back(mark) == 1 and names.intern("b").number == 2
-  expect other.find("b")?.number == 1 and reads_back(other, 1, "b")
-  expect other.roll_back(mark) == 1 and other.find("b") is none
-  expect names.find("b")?.number == 2 and reads_back(names, 2, "b")
-}
-
 test "a mark from before the first name forgets them all, whatever their sizes" {
   var names = Interner()
   mark = names.mark()
@@ -73,15 +44,6 @@ test "a mark from before the first name forgets them all, whatever their sizes" 
   expect names.intern(name).number == 0 and names.roll_back(mark) == 1
   expect names.size() == 0 and names.store_size() == 0 and names.find(name) is none
   expect names.intern(name).number == 1 and reads_back(names, 1, name)
-}
-
-test "another interner's mark forgets the names from the number that was next there" {
-  var names = Interner(), other = Interner()
-  for name in ["a", "b"] { _ = other.intern(name) }
-
-  expect names.intern("x").number == 0 and names.roll_back(other.mark()) == 0
-  expect names.intern("y").number == 1 and names.intern("z").number == 2
-  expect names.roll_back(other.mark()) == 1 and numbers(names) == [0, 1]
 }
 
 test "later names reuse the room of forgotten ones" {

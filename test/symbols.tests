@@ -1,0 +1,43 @@
+// Going from a name to its symbol and back.
+
+import interner { Interner }
+
+test "a name gets one symbol, which gives the name back" {
+  var names = Interner()
+  clef = names.intern("\\clef")
+  expect names.intern("\\clef") == clef and names.name(clef).utf8() == "\\clef"
+  expect names.intern("\\Clef") != clef and names.size() == 2
+}
+
+test "find doesn't add a name" {
+  var names = Interner()
+  name = each("", "alto", "\\begin-crescendo-poco-a-poco")
+  expect names.find(name) is none and names.size() == 0
+  symbol = names.intern(name)
+  expect names.find(name) == symbol
+}
+
+test "symbols are 32-bit numbers that count up from 0" {
+  var names = Interner()
+  symbols = ["soprano", "alto", "soprano", "tenor"].map(name => names.intern(name))
+  expect symbols.map(symbol => symbol.number) == [0, 1, 0, 2]
+  expect names.symbol_at(2) == symbols[3]
+  expect names.symbol_at(each(-1, 3, 1 << 32)) is none
+}
+
+test "the symbols that are held can be listed" {
+  var names = Interner()
+  expect names.symbols().is_empty()
+  symbols = ["tenor", "alto", "tenor"].map(name => names.intern(name))
+  expect names.symbols() == symbols[..2] and symbols.all(symbol => names.holds(symbol))
+
+  var other = Interner()
+  expect not names.holds(other.intern_as("bass", 2))
+}
+
+test "symbols are ordered by when their names were first seen" {
+  var names = Interner()
+  tenor = names.intern("tenor")
+  alto = names.intern("alto")
+  expect tenor < alto and [alto, tenor].sorted() == [tenor, alto]
+}
