@@ -1,5 +1,5 @@
-// The store, the tables and colliding hashes, which these tests reach through the interner's
-// private fields. What its users see is tested in test/, with a file for each subject.
+// The store, the tables and colliding hashes, which only the interner's private fields can show.
+// What its users see is tested in test/, with a file for each subject.
 
 import sim
 import ./test/support/helpers { long_path }

@@ -1,4 +1,5 @@
 import system { FakeLog, FakeStdout }
+import ../test/support/helpers { reads_back }
 
 test "a saved tree reads the same after loading, though its numbers have a gap" {
   var stdout = FakeStdout.new()
@@ -19,9 +20,22 @@ test "a number that was forgotten before saving isn't given to another name afte
   expect loaded.intern("bass").number == 2 and loaded.symbol_at(1) is none
 }
 
+fn through_a_file(names: Interner) -> Interner {
+  load(bytes.try_decode<Saved>(bytes.encode(save(names))) else panic("the file is damaged"))
+}
+
 test "a file can say that no number is left" {
   var names = Interner()
   names.skip_to(4_294_967_296)
-  saved = bytes.try_decode<Saved>(bytes.encode(save(names))) else panic("the file is damaged")
-  expect load(saved).next_number() == 4_294_967_296
+  expect through_a_file(names).next_number() == 4_294_967_296
+}
+
+test "a file keeps names that are empty or aren't text" {
+  all: List<List<u8>> = [[], [0], List.filled(16, u8(0xff)), List.filled(300, u8(0xff))]
+  var names = Interner()
+  for name in all { _ = names.intern(name) }
+
+  loaded = through_a_file(names)
+  for number, name in all { expect reads_back(loaded, number, name) }
+  expect loaded.store_size() == 316 and loaded.next_number() == 4
 }

@@ -2,7 +2,7 @@
 
 import interner { Full, Interner, NumberClash }
 import sim
-import ./support/helpers { last_number, numbers, reads_back }
+import ./support/helpers { last_number, numbers, reads_back, refusal }
 
 test "a name gets the number that's chosen, and ordinary interning goes on from the highest" {
   var names = Interner()
@@ -87,9 +87,4 @@ test "a refusal says which number is in the way" {
   _ = names.intern_as("a", 10)
   expect refusal(edit names, "b", 7) == "number 7 isn't available"
   expect refusal(edit names, "a", 20) == "the name already has number 10"
-}
-
-fn refusal(edit names: Interner, name: Str, number: u32) -> Text {
-  _ = names.intern_as(name, number) catch reason { return "{reason}" }
-  panic("{name} was given {number}")
 }

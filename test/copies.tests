@@ -28,6 +28,17 @@ test "a copy can use the marks from before it, and each rolls back alone" {
   expect names.find("b")?.number == 2 and reads_back(names, 2, "b")
 }
 
+test "a copy goes on from a number alone" {
+  var names = Interner()
+  expect names.intern("a").number == 0
+  var other = copy names
+  other.skip_to(50)
+  expect other.intern("b").number == 50
+
+  expect names.next_number() == 1 and names.intern("b").number == 1
+  expect names.symbol_at(50) is none and other.symbol_at(1) is none
+}
+
 test "asking for the name of a number that isn't in use panics" {
   var other = Interner()
   foreign = other.intern("alto")

@@ -1,7 +1,7 @@
 // Loading one interner's names and next number into another. demo/saving.tests goes through bytes.
 
 import interner { Full, Interner, NumberClash }
-import ./support/helpers { last_number, load_names, numbers, reads_back }
+import ./support/helpers { last_number, load_names, numbers, reads_back, refusal }
 
 fn load(saved: Interner, seed: u64 = 0) -> Interner {
   var loaded = load_names(saved, seed)
@@ -36,6 +36,36 @@ test "an interner that has no number left still has none after loading" {
   var loaded = load(names)
   expect loaded.intern("a").number == 0
   expect loaded.intern("c") fails Full.out_of_numbers
+}
+
+test "loading into limits that are too small refuses just the names that don't fit" {
+  var names = Interner(max_names: 2, max_store_size: 15)
+  expect names.intern_as("a", 0).number == 0
+  expect refusal(edit names, "\\begin-crescendo", 5)
+    == "no room for a name this long: max_store_size is 15"
+  expect names.next_number() == 1
+
+  expect names.intern_as("c", 9).number == 9
+  expect refusal(edit names, "d", 12) == "no room for another name: max_names is 2"
+  expect names.next_number() == 10
+
+  names.skip_to(20)
+  expect numbers(names) == [0, 9] and names.next_number() == 20
+}
+
+test "loading the same names and next number again changes nothing, even in a full interner" {
+  var names = Interner(max_names: 2)
+  for _ in 0..2 {
+    expect names.intern_as("a", 0).number == 0 and names.intern_as("b", 7).number == 7
+    names.skip_to(10)
+    expect names.size() == 2 and names.next_number() == 10
+  }
+}
+
+test "loading the next number first leaves the names' numbers behind" {
+  var names = Interner(max_names: 2)
+  names.skip_to(10)
+  expect refusal(edit names, "a", 0) == "number 0 isn't available" and names.size() == 0
 }
 
 // Has a library of 3,000 names, and has forgotten a thousand scores of 200.

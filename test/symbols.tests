@@ -41,3 +41,24 @@ test "symbols are ordered by when their names were first seen" {
   alto = names.intern("alto")
   expect tenor < alto and [alto, tenor].sorted() == [tenor, alto]
 }
+
+test "a name that's forgotten and interned again has a new symbol, which sorts later" {
+  var names = Interner()
+  mark = names.mark()
+  forgotten = names.intern("tenor")
+  names.roll_back(mark)
+  alto = names.intern("alto")
+  tenor = names.intern("tenor")
+  expect [forgotten.number, alto.number, tenor.number] == [0, 1, 2] and alto < tenor
+
+  all = Set.of([forgotten, alto, tenor])
+  expect all.size == 3 and all.count(symbol => names.holds(symbol)) == 2
+}
+
+test "names are compared and measured as bytes, with no folding of case or Unicode forms" {
+  var names = Interner()
+  flutes = ["fl\u{fb}te", "flu\u{302}te", "Fl\u{fb}te"].map(name => names.intern(name))
+  expect flutes.map(symbol => symbol.number) == [0, 1, 2]
+  expect names.intern("флейта-10").number == 3 and names.store_size() == 0
+  expect names.intern("флейта-100").number == 4 and names.store_size() == 16
+}

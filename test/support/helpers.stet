@@ -19,6 +19,12 @@ pub fn reads_back(names: Interner, number: Int, name: [u8]) -> Bool {
   names.symbol_at(number) is some(symbol) and names.name(symbol) == name
 }
 
+// The words with which `intern_as` refuses a name.
+pub fn refusal(edit names: Interner, name: Str, number: u32) -> Text {
+  _ = names.intern_as(name, number) catch reason { return "{reason}" }
+  panic("{name} was given {number}")
+}
+
 // A new interner with the same limits and held names, but without the saved next number.
 pub fn load_names(saved: Interner, seed: u64 = 0) -> Interner {
   var loaded = Interner(saved.max_names, saved.max_store_size, seed)
