@@ -1,12 +1,13 @@
-// An open-addressed hash table of n-byte cells, with linear probing. Each cell has a number, which
-// it keeps when it moves. Several tables can share one list of `positions`, which says where the
-// cell with each number is now.
+// An open-addressed hash table of n-byte cells, with linear probing. A cell's *position* is where
+// it is in the table, and its *index* counts the cells that were added before it and are still
+// there. Several tables can share one run of indexes, and one list of `positions`, which says where
+// the cell with each index is now. A table knows nothing of symbols or their numbers.
 //
 // Beside the entries is a list of one-byte tags, made from their hashes. It's small enough to stay
 // in the processor's cache, and 16 tags are compared at once. So a lookup goes straight to the
 // right entry, even in a table that's four-fifths full.
 //
-// On its way to a cell, a lookup passes only cells with lower numbers. So the last cell is on the
+// On its way to a cell, a lookup passes only cells with lower indexes. So the last cell is on the
 // way to no other, and removing it moves nothing and leaves no tombstone.
 //
 // The table is never given the byte store or the hash function, so growing can't rehash a name.
@@ -18,29 +19,29 @@ import masks
 // Positions and hashes have 32 bits, and some entries are always vacant.
 pub const max_size = 1 << 31
 
-// The number of tags that are compared at once, which is also the smallest capacity.
+// How many tags are compared at once, which is also the smallest capacity.
 const window = 16
 
 const vacant: u8 = 0
 
 const cache_line = 64
 
-// A cell, its hash and its number. They're kept as bytes so that no padding is needed.
+// A cell, its hash and its index. They're kept as bytes so that no padding is needed.
 type Entry<n> { bytes: [u8; n + 8] }
 
-fn Entry.new(cell: [u8; n], hash: u32, number: u32) -> Entry<n> {
-  claim result.cell() == cell and result.hash() == hash and result.number() == number
+fn Entry.new(cell: [u8; n], hash: u32, index: u32) -> Entry<n> {
+  claim result.cell() == cell and result.hash() == hash and result.index() == index
 
   var bytes = [u8(0); n + 8]
   bytes[..n].copy_from(cell)
   bytes.store_le32(n, hash)
-  bytes.store_le32(n + 4, number)
+  bytes.store_le32(n + 4, index)
   Entry { bytes }
 }
 
 fn Entry.cell(self) -> [u8] { @bytes[..n] }
 fn Entry.hash(self) -> u32 { @bytes.load_le32(n) }
-fn Entry.number(self) -> u32 { @bytes.load_le32(n + 4) }
+fn Entry.index(self) -> u32 { @bytes.load_le32(n + 4) }
 
 // `tags` ends with a copy of its first window, so that a window can start at any position.
 pub type Table<n> { tags: List<u8>, entries: List<Entry<n>>, pub readonly size: Size }
@@ -54,49 +55,49 @@ pub type Table<n> { tags: List<u8>, entries: List<Entry<n>>, pub readonly size: 
     @tags[at] == vacant
       or is_reached(@tags, @entries.size, wrapped(@entries.size, entry.hash()), at)
   }
-  // On its way there, it passes only entries with lower numbers.
+  // On its way there, it passes only entries with lower indexes.
   claim every at, entry in @entries {
     every passed in 0..@entries.size {
       if @tags[at] != vacant and is_on_way(@entries.size, entry.hash(), passed, at) {
-        @entries[passed].number() < entry.number()
+        @entries[passed].index() < entry.index()
       }
     }
   }
 
-// Whether the cell with this number is in this table, where `positions` says that it is.
-pub spec fn Table.has(self, number: Int, positions: [u32]) -> Bool {
-  0 <= number < positions.size
-    and @is_used(positions[number])
-    and @number_at(positions[number]) == number
+// Whether the cell with this index is in this table, where `positions` says that it is.
+pub spec fn Table.has(self, index: Int, positions: [u32]) -> Bool {
+  0 <= index < positions.size
+    and @is_used(positions[index])
+    and @index_at(positions[index]) == index
 }
 
 // Whether `positions` has the position of every cell in this table.
 pub spec fn Table.is_listed_in(self, positions: [u32]) -> Bool {
   every at in 0..@entries.size {
     if @is_used(at) {
-      @number_at(at) < positions.size and positions[@number_at(at)] == at
+      @index_at(at) < positions.size and positions[@index_at(at)] == at
     }
   }
 }
 
-// Whether this table has the cells that `before` had among its numbers, with the same hashes, and
+// Whether this table has the cells that `before` had among its indexes, with the same hashes, and
 // the other tables' positions are as they were.
 pub spec fn Table.keeps(self, positions: [u32], before: Table<n>, positions_before: [u32]) -> Bool {
-  positions_before.size <= positions.size and every number, was_at in positions_before {
-    if before.has(number, positions_before) {
-      @has(number, positions) and @entries[positions[number]] == before.entries[was_at]
+  positions_before.size <= positions.size and every index, was_at in positions_before {
+    if before.has(index, positions_before) {
+      @has(index, positions) and @entries[positions[index]] == before.entries[was_at]
     } else {
-      not @has(number, positions) and positions[number] == was_at
+      not @has(index, positions) and positions[index] == was_at
     }
   }
 }
 
 pub spec fn Table.is_used(self, at: Int) -> Bool { 0 <= at < @entries.size and @tags[at] != vacant }
 
-pub spec fn Table.number_at(self, at: Int) -> u32 {
+pub spec fn Table.index_at(self, at: Int) -> u32 {
   require @is_used(at)
 
-  @entries[at].number()
+  @entries[at].index()
 }
 
 pub spec fn Table.hash_at(self, at: Int) -> u32 {
@@ -121,9 +122,9 @@ pub fn Table.cell(self, position: u32) -> [u8] { @entries[position].cell() }
 // A shortcut for `find`, which tries only the likeliest entry. It misses a few percent of the cells
 // that are there, but has no loop, so the processor can run ahead while it waits for memory.
 pub inline fn Table.guess(self, hash: u32, matches: fn([u8]) -> Bool) -> u32? {
-  claim if result is some(number) {
+  claim if result is some(index) {
     any at in 0..@entries.size {
-      @is_used(at) and @number_at(at) == number and matches(@entries[at].cell())
+      @is_used(at) and @index_at(at) == index and matches(@entries[at].cell())
     }
   }
 
@@ -132,15 +133,15 @@ pub inline fn Table.guess(self, hash: u32, matches: fn([u8]) -> Bool) -> u32? {
   if candidates == 0 { return none }
 
   entry = @entries[@wrap(home + candidates.trailing_zeros())]
-  if matches(entry.cell()) { entry.number() } else { none }
+  if matches(entry.cell()) { entry.index() } else { none }
 }
 
-// Returns the number of a cell that has this hash and matches. Cells with other hashes aren't
+// Returns the index of a cell that has this hash and matches. Cells with other hashes aren't
 // offered to `matches`.
 pub inline fn Table.find(self, hash: u32, matches: fn([u8]) -> Bool) -> u32? {
-  claim if result is some(number) {
+  claim if result is some(index) {
     any at in 0..@entries.size {
-      @is_used(at) and @number_at(at) == number and matches(@entries[at].cell())
+      @is_used(at) and @index_at(at) == index and matches(@entries[at].cell())
     }
   }
 
@@ -194,7 +195,7 @@ pub inline fn Table.find(self, hash: u32, matches: fn([u8]) -> Bool) -> u32? {
 
       prove @is_used(wrapped(capacity, start + candidates.trailing_zeros()))
       entry = @entries[@wrap(start + candidates.trailing_zeros())]
-      if entry.hash() == hash and matches(entry.cell()) { return entry.number() }
+      if entry.hash() == hash and matches(entry.cell()) { return entry.index() }
       candidates &= candidates - 1
     }
 
@@ -204,7 +205,7 @@ pub inline fn Table.find(self, hash: u32, matches: fn([u8]) -> Bool) -> u32? {
   }
 }
 
-// Adds a cell without looking for an equal one. Its number is the next index in `positions`.
+// Adds a cell without looking for an equal one. It gets the next index in `positions`.
 pub fn Table.add(edit self, cell: [u8; n], hash: u32, edit positions: List<u32>) {
   require positions.size < max_size
   proved require @size <= positions.size and @is_listed_in(positions)
@@ -239,7 +240,7 @@ fn Table.grow(edit self, edit positions: [u32]) {
   claim @keeps(positions, old self, old positions)
   claim @size == old @size and @entries.size == 2 * old @entries.size
 
-  // Moving each run of entries from its start keeps the lower numbers first on every lookup's way.
+  // Moving each run of entries from its start keeps the lower indexes first on every lookup's way.
   // Position 0 may be in the middle of a run that goes round the table's end.
   start = @first_vacancy(0)
   var larger = Table<n>.new(2 * @entries.size)
@@ -249,18 +250,18 @@ fn Table.grow(edit self, edit positions: [u32]) {
     invariant @has_moved_none_further(larger, old positions, start, step)
 
     // The entries before this step have moved, and no other position has changed.
-    invariant every number, was_at in old positions {
-      if @has(number, old positions) and distance(@entries.size, start, was_at) < step {
-        larger.has(number, positions) and larger.entries[positions[number]] == @entries[was_at]
+    invariant every index, was_at in old positions {
+      if @has(index, old positions) and distance(@entries.size, start, was_at) < step {
+        larger.has(index, positions) and larger.entries[positions[index]] == @entries[was_at]
       } else {
-        not larger.has(number, positions) and positions[number] == was_at
+        not larger.has(index, positions) and positions[index] == was_at
       }
     }
 
     at = @wrap(start + step)
     if @tags[at] != vacant {
       proof @moves_in_order(larger, old positions, start, at)
-      positions[@entries[at].number()] = larger.place(@entries[at])
+      positions[@entries[at].index()] = larger.place(@entries[at])
     }
   }
 
@@ -273,9 +274,7 @@ inline fn Table.place(edit self, entry: Entry<n>) -> u32 {
 
   proved require @size < 4 * @entries.size / 5
   proved require every at in 0..@entries.size {
-    if @is_used(at) and is_reached(@tags, @entries.size, home, at) {
-      @number_at(at) < entry.number()
-    }
+    if @is_used(at) and is_reached(@tags, @entries.size, home, at) { @index_at(at) < entry.index() }
   }
 
   claim is_reached(old @tags, @entries.size, home, result)

@@ -1,11 +1,11 @@
 import random
 
-fn numbered_cell(number: Int) -> [u8; 4] { u32(number).le_bytes() }
+fn cell_for(index: Int) -> [u8; 4] { u32(index).le_bytes() }
 
 fn expect_all_are_found(hashes: [u32]) {
   var table = Table<4>.new(), positions = List<u32>()
-  for number, hash in hashes {
-    cell = numbered_cell(number)
+  for index, hash in hashes {
+    cell = cell_for(index)
     expect table.find(hash, other => other == cell) is none
     table.add(cell, hash, edit positions)
     expect 5 * table.size <= 4 * table.entries.size
@@ -13,11 +13,11 @@ fn expect_all_are_found(hashes: [u32]) {
   }
 
   expect table.size == hashes.size and positions.size == hashes.size
-  for number, hash in hashes {
-    cell = numbered_cell(number)
-    expect table.find(hash, other => other == cell) == u32(number)
-    expect (table.guess(hash, other => other == cell) else u32(number)) == u32(number)
-    expect table.cell(positions[number]) == cell
+  for index, hash in hashes {
+    cell = cell_for(index)
+    expect table.find(hash, other => other == cell) == u32(index)
+    expect (table.guess(hash, other => other == cell) else u32(index)) == u32(index)
+    expect table.cell(positions[index]) == cell
   }
 }
 
@@ -34,9 +34,7 @@ test "a cell with another hash is dismissed without being compared" {
   var table = Table<4>.new(), positions = List<u32>()
 
   // These all start at the same position.
-  for number in 0..100 {
-    table.add(numbered_cell(number), u32(number << 16), edit positions)
-  }
+  for index in 0..100 { table.add(cell_for(index), u32(index << 16), edit positions) }
 
   var comparisons = 0
   found = table.find(99 << 16, _ => {
@@ -51,11 +49,11 @@ test "a cell with another hash is dismissed without being compared" {
 test "a guess finds nearly every cell, even in a table that's about to grow" {
   var rng = random.new(1), table = Table<4>.new(), positions = List<u32>()
   hashes = List.filled_by(4096 * 4 / 5, _ => u32.wrap(rng.next()))
-  for number, hash in hashes { table.add(numbered_cell(number), hash, edit positions) }
+  for index, hash in hashes { table.add(cell_for(index), hash, edit positions) }
 
   var hits = 0
-  for number, hash in hashes {
-    if table.guess(hash, cell => cell == numbered_cell(number)) == u32(number) { hits += 1 }
+  for index, hash in hashes {
+    if table.guess(hash, cell => cell == cell_for(index)) == u32(index) { hits += 1 }
   }
 
   expect table.entries.size == 4096 and 100 * hits >= 95 * hashes.size
@@ -63,14 +61,14 @@ test "a guess finds nearly every cell, even in a table that's about to grow" {
 
 fn expect_removal_keeps_the_rest(hashes: [u32]) {
   var table = Table<4>.new(), positions = List<u32>()
-  for number, hash in hashes { table.add(numbered_cell(number), hash, edit positions) }
+  for index, hash in hashes { table.add(cell_for(index), hash, edit positions) }
 
   for kept in reverse 0..hashes.size {
     table.remove_last(edit positions)
     expect table.size == kept and positions.size == kept
-    for number, hash in hashes {
-      found = table.find(hash, cell => cell == numbered_cell(number))
-      expect if number < kept { found == u32(number) } else { found is none }
+    for index, hash in hashes {
+      found = table.find(hash, cell => cell == cell_for(index))
+      expect if index < kept { found == u32(index) } else { found is none }
     }
   }
 

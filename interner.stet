@@ -63,8 +63,10 @@ NumberClash is Shown {
   }
 }
 
-// `names` is the plain list that all this stands for, oldest first. Only proofs have it. The tables
-// know a name by its index in that list, and `numbering` goes between that and its symbol's number.
+// `names` is the plain list that all this stands for, oldest first. Only proofs have it. A name's
+// *index* is its place in that list, and its *number* is its symbol's. They differ once a number
+// has been forgotten or skipped. The tables have only indexes, users see only numbers, and
+// `numbering` goes between the two.
 //
 // There's a table for each kind of cell, and `store` has the long names end to end. By a name's
 // index, `sizes` says which table has it, and `positions` says where. A size of 255 stands for any
@@ -257,12 +259,13 @@ pub inline fn Interner.find(self, name: [u8]) -> Symbol? {
   claim (result is none) == not @names().has(name)
   claim if result is some(symbol) { @holds(symbol) and @name(symbol) == name }
 
-  Symbol { number: @numbering.number_at(try (@guess(name) else @search(name))) }
+  index = try (@guess_index(name) else @search_for_index(name))
+  Symbol { number: @numbering.number_at(index) }
 }
 
 // Finds nearly every token that's been seen before. It's all that's inlined into a caller's loop,
 // since the fewer instructions a token takes, the more tokens can wait for memory at the same time.
-inline fn Interner.guess(self, name: [u8]) -> u32? {
+inline fn Interner.guess_index(self, name: [u8]) -> u32? {
   claim if result is some(index) { index < @size() and @names[index] == name }
 
   if is_short(name) {
@@ -275,7 +278,7 @@ inline fn Interner.guess(self, name: [u8]) -> u32? {
   }
 }
 
-fn Interner.search(self, name: [u8]) -> u32? {
+fn Interner.search_for_index(self, name: [u8]) -> u32? {
   claim if result is some(index) { index < @size() and @names[index] == name }
   claim if result is none {
     every known in @names { known != name }
@@ -400,7 +403,7 @@ pub fn Interner.skip_to(edit self, number: NextNumber) {
   @numbering.skip_to(number)
 }
 
-// The number of names that are held.
+// How many names are held.
 pub fn Interner.size(self) -> Size {
   claim result == @names().size
 

@@ -53,9 +53,9 @@ test "a long name isn't mistaken for one that it starts with, when all hashes co
   sizes: List<Int> = [255, 41, 256, 254, 256 + 41, 65_536 + 41, 65_536]
   var names = Interner()
   names.make_all_hashes_collide()
-  for number, size in sizes + sizes {
+  for at, size in sizes + sizes {
     symbol = names.intern(text[..size])
-    expect symbol.number == number % sizes.size and names.name(symbol) == text[..size]
+    expect symbol.number == at % sizes.size and names.name(symbol) == text[..size]
   }
 }
 
@@ -69,55 +69,55 @@ test "a short name isn't mistaken for the place of a long one" {
   expect names.intern(lookalike[..each(9, 15, 16)]) != long
 }
 
-fn voice_name(number: Int) -> Text {
-  match number % 3 {
-    0 => "voice{number}"
-    1 => "second-violin-desk-{number}"
-    else => "{long_path}{number}"
+fn voice_name(counter: Int) -> Text {
+  match counter % 3 {
+    0 => "voice{counter}"
+    1 => "second-violin-desk-{counter}"
+    else => "{long_path}{counter}"
   }
 }
 
 test "symbols keep their names as the table grows" {
   var names = Interner(seed: each(0, 7))
-  symbols = List.filled_by(5000, number => names.intern(voice_name(number)))
-  for number, symbol in symbols {
-    expect names.name(symbol).utf8() == voice_name(number)
-    expect names.intern(voice_name(number)) == symbol
+  symbols = List.filled_by(5000, counter => names.intern(voice_name(counter)))
+  for counter, symbol in symbols {
+    expect names.name(symbol).utf8() == voice_name(counter)
+    expect names.intern(voice_name(counter)) == symbol
   }
 }
 
 test "rolling back keeps the older names when all hashes collide and the tables have grown" {
   var names = Interner()
   names.make_all_hashes_collide()
-  kept = List.filled_by(20, number => names.intern(voice_name(number)))
+  kept = List.filled_by(20, counter => names.intern(voice_name(counter)))
   mark = names.mark()
   store_before = copy names.store
-  for number in 20..200 { _ = names.intern(voice_name(number)) }
+  for counter in 20..200 { _ = names.intern(voice_name(counter)) }
 
   expect names.roll_back(mark) == 180 and names.store == store_before
-  for number in 0..200 { expect names.find(voice_name(number)) == kept.get(number) }
-  for number, symbol in kept { expect names.name(symbol).utf8() == voice_name(number) }
+  for counter in 0..200 { expect names.find(voice_name(counter)) == kept.get(counter) }
+  for counter, symbol in kept { expect names.name(symbol).utf8() == voice_name(counter) }
 }
 
 // A guess that misses only costs time, so no claim or answer would show it.
 test "a guess finds nearly every short or medium name, even in a table that's about to grow" {
   prefix = each("voice", "second-violin-desk-")
-  all = List.filled_by(4096 * 4 / 5, number => "{prefix}{number}")
+  all = List.filled_by(4096 * 4 / 5, counter => "{prefix}{counter}")
   var names = Interner(seed: each(0, 7))
   for name in all { _ = names.intern(name) }
 
-  expect 100 * all.count(name => names.guess(name) is not none) >= 95 * all.size
+  expect 100 * all.count(name => names.guess_index(name) is not none) >= 95 * all.size
 }
 
 test "only the few calls that double a list allocate" {
   var names = Interner(), allocating_calls = 0
-  for number in 0..5000 {
-    name = voice_name(number)
+  for counter in 0..5000 {
+    name = voice_name(counter)
     if sim.bytes_allocated(() => { _ = names.intern(name) }) > 0 { allocating_calls += 1 }
     expect sim.bytes_allocated(() => { _ = names.intern(name) }) == 0
   }
 
-  // The three tables, the store and the lists by number each double about ten times.
+  // The three tables, the store and the lists by index each double about ten times.
   expect 0 < allocating_calls <= 50
 }
 

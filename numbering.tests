@@ -6,18 +6,18 @@ fn add_to_both(edit numbering: Numbering, edit held: List<u32>, number: u32) {
 type Step = add | add_after_skipping(u8) | remove_last
 
 test "it agrees with a plain list of numbers" (steps: List<Step>) {
-  var numbering = Numbering(), held = List<u32>(), given: u32 = 0
+  var numbering = Numbering(), held = List<u32>(), next: u32 = 0
   for step in steps {
     match step {
-      :add => add_to_both(edit numbering, edit held, given)
-      :add_after_skipping(count) => add_to_both(edit numbering, edit held, given + count)
+      :add => add_to_both(edit numbering, edit held, next)
+      :add_after_skipping(count) => add_to_both(edit numbering, edit held, next + count)
       :remove_last => if held.pop() is not none { numbering.remove_last() }
     }
 
-    if held.last() is some(last) { given = max(given, last + 1) }
-    expect numbering.next == given
+    if held.last() is some(last) { next = max(next, last + 1) }
+    expect numbering.next == next
     expect List.filled_by(numbering.size(), index => numbering.number_at(index)) == held
-    for number in 0..=given { expect numbering.index_of(number) == held.find(number) }
+    for number in 0..=next { expect numbering.index_of(number) == held.find(number) }
   }
 }
 

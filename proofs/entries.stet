@@ -24,7 +24,7 @@ spec fn wrapped(capacity: Size, position: Size) -> Int {
   position & (capacity - 1)
 }
 
-// The number of steps from one position to another, going round the table's end if need be.
+// How many steps it is from one position to another, going round the table's end if need be.
 spec fn distance(capacity: Int, from: Int, to: Int) -> Int {
   if from <= to { to - from } else { to - from + capacity }
 }
@@ -105,15 +105,15 @@ spec fn Table.has_moved_none_further(
   capacity = @entries.size
   every to in 0..larger.entries.size {
     if larger.is_used(to) {
-      @has(larger.number_at(to), positions)
+      @has(larger.index_at(to), positions)
         and distance(capacity, start, folded(capacity, to))
-          <= distance(capacity, start, positions[larger.number_at(to)])
-        and distance(capacity, start, positions[larger.number_at(to)]) < length
+          <= distance(capacity, start, positions[larger.index_at(to)])
+        and distance(capacity, start, positions[larger.index_at(to)]) < length
     }
   }
 }
 
-// Why growing keeps the lower numbers first. In `larger`, the entry from `at` will find a vacancy
+// Why growing keeps the lower indexes first. In `larger`, the entry from `at` will find a vacancy
 // no further on than it was. So whatever it passes there was on its way here too.
 proof fn Table.moves_in_order(self, larger: Table<n>, positions: [u32], start: Size, at: Size) {
   spec capacity = @entries.size
@@ -128,7 +128,7 @@ proof fn Table.moves_in_order(self, larger: Table<n>, positions: [u32], start: S
   claim every to in 0..2 * capacity {
     if is_reached(larger.tags, 2 * capacity, new_home, to) {
       distance(capacity, start, folded(capacity, to)) <= distance(capacity, start, at)
-        and (if larger.is_used(to) { larger.number_at(to) < @number_at(at) })
+        and (if larger.is_used(to) { larger.index_at(to) < @index_at(at) })
     }
   }
 
