@@ -127,8 +127,8 @@ pub type Interner {
     }
   }
   // It has each of them once, and nothing else.
-  claim @store == @names.flat_map(name => if name.size > 40 { name } else { [] })
-  claim @store_size == @names.sum(name => if name.size > 15 { name.size } else { 0 })
+  claim @store == @names.flat_map(stored_bytes)
+  claim @store_size == @names.sum(counted_size)
 
 // `max_names` limits the number of distinct names, and `max_store_size` the total bytes of those
 // that are longer than 15 bytes. Neither is allocated in advance.
@@ -191,11 +191,7 @@ pub inline fn Interner.intern(edit self, name: [u8]) -> Symbol fails Full {
     result.number == (old self).next_number()
       and @next_number() == result.number + 1
       and @size() == (old self).size() + 1
-  }
-
-  // Every new name of over 15 bytes counts toward the limit, whether or not it goes in the store.
-  claim if (old self).find(name) is none and succeeds {
-    @store_size() == (old self).store_size() + (if name.size > 15 { name.size } else { 0 })
+      and @store_size() == (old self).store_size() + counted_size(name)
   }
 
   @find(name) else { @add(name, @lowest_available()) }
@@ -232,7 +228,7 @@ pub fn Interner.intern_as(edit self, name: [u8], number: u32) -> Symbol fails Fu
   claim if had is none and succeeds {
     @next_number() == number + 1
       and @size() == (old self).size() + 1
-      and @store_size() == (old self).store_size() + (if name.size > 15 { name.size } else { 0 })
+      and @store_size() == (old self).store_size() + counted_size(name)
   }
 
   // A refusal gives the first reason that applies, in this order.
@@ -412,7 +408,7 @@ pub fn Interner.size(self) -> Size {
 
 // The total size of the held names that are longer than 15 bytes, which `max_store_size` limits.
 pub fn Interner.store_size(self) -> Size {
-  claim result == @names().sum(name => if name.size > 15 { name.size } else { 0 })
+  claim result == @names().sum(counted_size)
 
   @store_size
 }
@@ -486,6 +482,19 @@ fn Interner.forget_last(edit self) {
   @names = proof_only(@names[..last])
 }
 
+// What a name counts toward `max_store_size`, whether or not it goes in the store.
+//
+// The 15 here and the 40 below are what users are promised, so on purpose they don't come from
+// cell.stet. Moving one of its cutoffs then fails a proof, and can't quietly change a promise.
+pub spec fn counted_size(name: [u8]) -> Int {
+  if name.size > 15 { name.size } else { 0 }
+}
+
+// What a name puts in the store.
+spec fn stored_bytes(name: [u8]) -> [u8] {
+  if name.size > 40 { name } else { [] }
+}
+
 // The names that are held, oldest first.
 pub spec fn Interner.names(self) -> [List<u8>] { @names }
 
@@ -513,5 +522,5 @@ pub spec fn Interner.starts_with(self, other: Interner) -> Bool {
 pub spec fn Interner.has_room_for(self, name: [u8]) -> Bool {
   @next_number() <= 4_294_967_295
     and @size() + 1 <= @max_names
-    and (name.size <= 15 or @store_size() + name.size <= @max_store_size)
+    and @store_size() + counted_size(name) <= @max_store_size
 }

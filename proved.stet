@@ -1,7 +1,7 @@
 // The rules that span several calls. Each is a function that makes those calls, as a user would,
 // and is proved for every interner and all names. The package's users can't import this file.
 
-import ./interner { Full, Interner, Mark, NextNumber, NumberClash, Symbol }
+import ./interner { Full, Interner, Mark, NextNumber, NumberClash, Symbol, counted_size }
 
 // A name to intern, with the number that's chosen for it, if there is one.
 pub data Token { name: List<u8>, number: u32? }
@@ -169,9 +169,7 @@ pub fn stays_unused_after_loading(saved: Interner, seed: u64, number: u32, later
 // A name and those before it take no more room than all of them do.
 proof fn counted_in_order(names: [List<u8>], at: Int) {
   require 0 <= at < names.size
-  claim names[..at].sum(name => if name.size > 15 { name.size } else { 0 })
-      + (if names[at].size > 15 { names[at].size } else { 0 })
-    <= names.sum(name => if name.size > 15 { name.size } else { 0 })
+  claim names[..at].sum(counted_size) + counted_size(names[at]) <= names.sum(counted_size)
 }
 
 fn intern(edit names: Interner, token: Token) -> Symbol fails Full | NumberClash {

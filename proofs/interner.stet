@@ -44,6 +44,5 @@ spec fn is_stored_before(table: Table<cell.long_cell_size>, first: u32, second: 
 
 // Every byte in the store counts toward its limit.
 proof fn store_is_counted(names: [List<u8>]) {
-  claim names.flat_map(name => if name.size > 40 { name } else { [] }).size
-    <= names.sum(name => if name.size > 15 { name.size } else { 0 })
+  claim names.flat_map(stored_bytes).size <= names.sum(counted_size)
 }
