@@ -5,17 +5,18 @@
 //     medium   | the name | zeros | size |                  41 bytes
 //     long     | start | end |                              16 bytes
 
-pub const max_short_size = 15
+const max_short_size = 15
 
 // This is the most that five words can cover, so a medium name is hashed and compared with no loop.
-pub const max_medium_size = 40
+const max_medium_size = 40
 
 pub const short_cell_size = 16
 pub const medium_cell_size = max_medium_size + 1
 pub const long_cell_size = 16
 
-pub fn is_short(name: [u8]) -> Bool { name.size <= max_short_size }
-pub fn is_medium(name: [u8]) -> Bool { max_short_size < name.size <= max_medium_size }
+// Which kind of cell a name of this size has. One that's neither short nor medium is long.
+pub fn is_short(size: Size) -> Bool { size <= max_short_size }
+pub fn is_medium(size: Size) -> Bool { max_short_size < size <= max_medium_size }
 
 // A short cell as two words, which can stay in registers.
 pub type ShortCell { pub readonly low: u64, pub readonly high: u64 }
@@ -31,7 +32,7 @@ const lifts: [u64; 8] = [0, 1 << 56, 1 << 48, 1 << 40, 1 << 32, 1 << 24, 1 << 16
 // A branch on a token's size is hard to predict, so sizes from 4 to 15 share four loads, which may
 // overlap and never read past the name's end.
 pub inline fn ShortCell.of(name: [u8]) -> ShortCell {
-  require is_short(name)
+  require is_short(name.size)
   claim result.bytes()[0] == name.size
   claim short_name(result.bytes(), name.size) == name
 
@@ -63,14 +64,14 @@ pub inline fn ShortCell.equals(self, cell: [u8]) -> Bool {
 }
 
 pub fn short_name(cell: [u8], size: Size) -> [u8] {
-  require cell.size == short_cell_size, size <= max_short_size
+  require cell.size == short_cell_size, is_short(size)
 
   start = 8 - (if size < 4 { 0 } else { size - 4 - second_load_at(size) })
   cell[start..start + size]
 }
 
 pub proof fn short_cell_alone_gives_back_its_name(name: [u8]) {
-  require is_short(name)
+  require is_short(name.size)
 
   spec cell = ShortCell.of(name).bytes()
   claim short_name(cell, cell[0]) == name
@@ -78,12 +79,12 @@ pub proof fn short_cell_alone_gives_back_its_name(name: [u8]) {
 
 // Different short names have different cells, and a lookup tells those apart.
 pub proof fn short_cell_matches_only_its_name(name: [u8], other: [u8]) {
-  require is_short(name), is_short(other)
+  require is_short(name.size), is_short(other.size)
   claim ShortCell.of(other).equals(ShortCell.of(name).bytes()) == (other == name)
 }
 
 pub fn medium_cell(name: [u8]) -> [u8; medium_cell_size] {
-  require is_medium(name)
+  require is_medium(name.size)
   claim result[max_medium_size] == name.size and result[..name.size] == name
 
   var cell = [u8(0); medium_cell_size]
@@ -94,13 +95,13 @@ pub fn medium_cell(name: [u8]) -> [u8; medium_cell_size] {
 
 // Where the word is that covers what a medium name's first two and last two words leave out.
 pub fn middle_word_at(name: [u8]) -> Size {
-  require is_medium(name)
+  require is_medium(name.size)
 
   (name.size - 8) >> 1
 }
 
 pub inline fn holds_medium(cell: [u8], name: [u8]) -> Bool {
-  require cell.size == medium_cell_size, is_medium(name)
+  require cell.size == medium_cell_size, is_medium(name.size)
   claim result == (cell[max_medium_size] == name.size and cell[..name.size] == name)
 
   size = name.size
@@ -111,7 +112,7 @@ pub inline fn holds_medium(cell: [u8], name: [u8]) -> Bool {
 }
 
 pub proof fn medium_cell_matches_only_its_name(name: [u8], other: [u8]) {
-  require is_medium(name), is_medium(other)
+  require is_medium(name.size), is_medium(other.size)
   claim holds_medium(medium_cell(name), other) == (other == name)
 }
 

@@ -27,8 +27,8 @@ const unlike_text: u64 = 0x8040_0080_40c0_c000
 fn key_from(bits: u64) -> u64 { (bits & ~top_bits) | unlike_text }
 
 pub fn Hasher.hash(self, name: [u8]) -> u32 {
-  if is_short(name) { return @hash_short(ShortCell.of(name)) }
-  if is_medium(name) { @hash_medium(name) } else { @hash_long(name) }
+  if is_short(name.size) { return @hash_short(ShortCell.of(name)) }
+  if is_medium(name.size) { @hash_medium(name) } else { @hash_long(name) }
 }
 
 // Hashes a short name that's already in its cell.
@@ -38,7 +38,7 @@ pub inline fn Hasher.hash_short(self, cell: ShortCell) -> u32 {
 
 // The two ends, and then the middle with the size.
 pub inline fn Hasher.hash_medium(self, name: [u8]) -> u32 {
-  require is_medium(name)
+  require is_medium(name.size)
 
   ends = @mix_block(@mix_block(0, name, 0), name, name.size - 16)
   @finish(@mix(ends, name.load_le64(middle_word_at(name)), u64(name.size)))

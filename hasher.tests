@@ -145,7 +145,7 @@ fn any_of<T: Copy>(choices: [T], edit rng: random.Rng) -> T { choices[rng.below(
 
 // Every word of a name that the hash might read.
 fn words_of(name: [u8]) -> List<u64> {
-  if is_short(name) { return [ShortCell.of(name).low, ShortCell.of(name).high] }
+  if is_short(name.size) { return [ShortCell.of(name).low, ShortCell.of(name).high] }
   List.filled_by(name.size - 7, at => name.load_le64(at))
 }
 

@@ -95,25 +95,21 @@ pub type Interner {
   // Each symbol has an entry in the table for its size, and in no other.
   claim @sizes.size == @positions.size
   claim every index, size in @sizes {
-    @shorts.has(index, @positions) == (size <= cell.max_short_size)
-      and @mediums.has(index, @positions) == (cell.max_short_size < size <= cell.max_medium_size)
-      and @longs.has(index, @positions) == (size > cell.max_medium_size)
+    @shorts.has(index, @positions) == belongs_in_shorts(size)
+      and @mediums.has(index, @positions) == belongs_in_mediums(size)
+      and @longs.has(index, @positions) == belongs_in_longs(size)
   }
   // That entry has the symbol's name and its hash, and no two symbols have the same name.
   claim @names.size == @positions.size
   claim every index, name in @names { @sizes[index] == min(name.size, 255) }
   claim every index, name in @names {
-    if name.size <= cell.max_short_size { has_short(@shorts, @positions[index], name, @hasher) }
+    if belongs_in_shorts(name.size) { has_short(@shorts, @positions[index], name, @hasher) }
   }
   claim every index, name in @names {
-    if cell.max_short_size < name.size <= cell.max_medium_size {
-      has_medium(@mediums, @positions[index], name, @hasher)
-    }
+    if belongs_in_mediums(name.size) { has_medium(@mediums, @positions[index], name, @hasher) }
   }
   claim every index, name in @names {
-    if name.size > cell.max_medium_size {
-      has_long(@longs, @positions[index], name, @hasher, @store)
-    }
+    if belongs_in_longs(name.size) { has_long(@longs, @positions[index], name, @hasher, @store) }
   }
   claim every index, name in @names {
     every earlier in 0..index { @names[earlier] != name }
@@ -121,7 +117,7 @@ pub type Interner {
   // The store has the long names oldest first, so cutting off the newest leaves the others whole.
   claim every index, size in @sizes {
     every earlier in 0..index {
-      if size > cell.max_medium_size and @sizes[earlier] > cell.max_medium_size {
+      if belongs_in_longs(size) and belongs_in_longs(@sizes[earlier]) {
         is_stored_before(@longs, @positions[earlier], @positions[index])
       }
     }
@@ -264,10 +260,10 @@ pub inline fn Interner.find(self, name: [u8]) -> Symbol? {
 inline fn Interner.guess_index(self, name: [u8]) -> u32? {
   claim if result is some(index) { index < @size() and @names[index] == name }
 
-  if is_short(name) {
+  if is_short(name.size) {
     wanted = ShortCell.of(name)
     @shorts.guess(@hasher.hash_short(wanted), held => wanted.equals(held))
-  } else if is_medium(name) {
+  } else if is_medium(name.size) {
     @mediums.guess(@hasher.hash_medium(name), held => holds_medium(held, name))
   } else {
     none
@@ -280,10 +276,10 @@ fn Interner.search_for_index(self, name: [u8]) -> u32? {
     every known in @names { known != name }
   }
 
-  if is_short(name) {
+  if is_short(name.size) {
     wanted = ShortCell.of(name)
     @shorts.find(@hasher.hash_short(wanted), held => wanted.equals(held))
-  } else if is_medium(name) {
+  } else if is_medium(name.size) {
     @mediums.find(@hasher.hash_medium(name), held => holds_medium(held, name))
   } else {
     prove every at: u32 {
@@ -309,8 +305,8 @@ pub fn Interner.name(self, symbol: Symbol) -> [u8] {
   index = @numbering.index_of(symbol.number) else symbol_is_not_held()
   size = @sizes[index]
   position = @positions[index]
-  if size <= cell.max_short_size { return cell.short_name(@shorts.cell(position), size) }
-  if size <= cell.max_medium_size { return @mediums.cell(position)[..size] }
+  if is_short(size) { return cell.short_name(@shorts.cell(position), size) }
+  if is_medium(size) { return @mediums.cell(position)[..size] }
   long_name(@longs.cell(position), @store)
 }
 
@@ -424,15 +420,17 @@ fn Interner.add(edit self, name: [u8], number: u32) -> Symbol {
   claim if succeeds { @names == old @names + [name] }
 
   if @size() >= @max_names { fail Full.too_many_names(@max_names) }
-  if not is_short(name) {
+
+  // Every name that isn't short counts. The claims check that against `counted_size`.
+  if not is_short(name.size) {
     if name.size > @max_store_size - @store_size { fail Full.store_full(@max_store_size) }
     @store_size += name.size
   }
 
   hash = @hasher.hash(name)
-  if is_short(name) {
+  if is_short(name.size) {
     @shorts.add(ShortCell.of(name).bytes(), hash, edit @positions)
-  } else if is_medium(name) {
+  } else if is_medium(name.size) {
     @mediums.add(cell.medium_cell(name), hash, edit @positions)
   } else {
     start = @store.size
@@ -442,7 +440,7 @@ fn Interner.add(edit self, name: [u8], number: u32) -> Symbol {
 
   // The older long names have the cells that they had, and so end before a new one starts.
   prove every index, size in @sizes {
-    if size > cell.max_medium_size {
+    if belongs_in_longs(size) {
       @longs.is_used(@positions[index])
         and @longs.cell(@positions[index]) == (old @longs).cell((old @positions)[index])
         and @longs.cell(@positions[index]).load_le64(8) <= old @store.size
@@ -464,9 +462,9 @@ fn Interner.forget_last(edit self) {
   prove @names == @names[..last] + [@names[last]]
   proof store_is_counted(@names[..last])
   size = @sizes[last]
-  if size <= cell.max_short_size {
+  if is_short(size) {
     @shorts.remove_last(edit @positions)
-  } else if size <= cell.max_medium_size {
+  } else if is_medium(size) {
     @store_size -= size
     @mediums.remove_last(edit @positions)
   } else {
@@ -483,16 +481,9 @@ fn Interner.forget_last(edit self) {
 }
 
 // What a name counts toward `max_store_size`, whether or not it goes in the store.
-//
-// The 15 here and the 40 below are what users are promised, so on purpose they don't come from
-// cell.stet. Moving one of its cutoffs then fails a proof, and can't quietly change a promise.
+// Users are promised this 15, so on purpose it doesn't come from cell.stet's cutoff.
 pub spec fn counted_size(name: [u8]) -> Int {
   if name.size > 15 { name.size } else { 0 }
-}
-
-// What a name puts in the store.
-spec fn stored_bytes(name: [u8]) -> [u8] {
-  if name.size > 40 { name } else { [] }
 }
 
 // The names that are held, oldest first.

@@ -1,9 +1,20 @@
-// What it means for a table's entry to have a name.
+// Where a name belongs, and what it means for a table's entry to have it.
 
 part of interner
 
+// The code sorts names by cell.stet's `is_short` and `is_medium`, and the claims by these. They're
+// independent on purpose, so that a slip in either, or moving a cutoff, fails a proof.
+spec fn belongs_in_shorts(size: Int) -> Bool { size <= 15 }
+spec fn belongs_in_mediums(size: Int) -> Bool { 15 < size <= 40 }
+spec fn belongs_in_longs(size: Int) -> Bool { size > 40 }
+
+// What a name puts in the store.
+spec fn stored_bytes(name: [u8]) -> [u8] {
+  if belongs_in_longs(name.size) { name } else { [] }
+}
+
 spec fn has_short(table: Table<cell.short_cell_size>, at: u32, name: [u8], hasher: Hasher) -> Bool {
-  name.size <= cell.max_short_size
+  belongs_in_shorts(name.size)
     and table.is_used(at)
     and table.cell(at) == ShortCell.of(name).bytes()
     and table.hash_at(at) == hasher.hash_short(ShortCell.of(name))
@@ -15,7 +26,7 @@ spec fn has_medium(
   name: [u8],
   hasher: Hasher,
 ) -> Bool {
-  cell.max_short_size < name.size <= cell.max_medium_size
+  belongs_in_mediums(name.size)
     and table.is_used(at)
     and table.cell(at) == cell.medium_cell(name)
     and table.hash_at(at) == hasher.hash_medium(name)
@@ -28,7 +39,8 @@ spec fn has_long(
   hasher: Hasher,
   store: [u8],
 ) -> Bool {
-  cell.max_medium_size < name.size <= store.size <= 1 << 48
+  belongs_in_longs(name.size)
+    and name.size <= store.size <= 1 << 48
     and table.is_used(at)
     and table.cell(at).load_le64(0) <= table.cell(at).load_le64(8) <= store.size
     and long_name(table.cell(at), store) == name
