@@ -174,7 +174,7 @@ pub inline fn Interner.intern(edit self, name: [u8]) -> Symbol fails Full {
   claim @max_names == old @max_names and @max_store_size == old @max_store_size
 
   // A refusal gives the limit that was reached. The last number comes first, and then `max_names`.
-  claim if fails { (fails :out_of_numbers) == (@next_number() > 4_294_967_295) }
+  claim if fails { (fails :out_of_numbers) == @is_out_of_numbers() }
   claim if fails :too_many_names(limit) { limit == @max_names and @size() == limit }
   claim if fails :store_full(limit) { limit == @max_store_size and @size() < @max_names }
 
@@ -190,7 +190,10 @@ pub inline fn Interner.intern(edit self, name: [u8]) -> Symbol fails Full {
       and @store_size() == (old self).store_size() + counted_size(name)
   }
 
-  @find(name) else { @add(name, @lowest_available()) }
+  @find(name) else {
+    number = @numbering.lowest_available() else fail Full.out_of_numbers
+    @add(name, number)
+  }
 }
 
 // Interns a name with the number that it's to have, as when loading names that were saved. Numbers
@@ -199,6 +202,7 @@ pub inline fn Interner.intern(edit self, name: [u8]) -> Symbol fails Full {
 pub fn Interner.intern_as(edit self, name: [u8], number: u32) -> Symbol fails Full | NumberClash {
   spec had = (old self).find(name)
   spec next = (old self).next_number()
+  spec none_is_left = (old self).is_out_of_numbers()
 
   claim never panics
   claim terminates
@@ -228,8 +232,8 @@ pub fn Interner.intern_as(edit self, name: [u8], number: u32) -> Symbol fails Fu
   }
 
   // A refusal gives the first reason that applies, in this order.
-  claim if fails { (fails Full.out_of_numbers) == (next > 4_294_967_295) }
-  claim if fails and next <= 4_294_967_295 { (fails NumberClash.unavailable(_)) == (number < next) }
+  claim if fails { (fails Full.out_of_numbers) == none_is_left }
+  claim if fails and not none_is_left { (fails NumberClash.unavailable(_)) == (number < next) }
   claim if fails NumberClash.unavailable(chosen) { chosen == number }
   claim if fails and number >= next { (fails NumberClash.name_has(_)) == (had is not none) }
   claim if fails NumberClash.name_has(other) { had is some(symbol) and symbol.number == other }
@@ -238,7 +242,9 @@ pub fn Interner.intern_as(edit self, name: [u8], number: u32) -> Symbol fails Fu
 
   known = @find(name)
   if known is some(symbol) and symbol.number == number { return symbol }
-  if number < @lowest_available() { fail NumberClash.unavailable(number) }
+
+  lowest = @numbering.lowest_available() else fail Full.out_of_numbers
+  if number < lowest { fail NumberClash.unavailable(number) }
   if known is some(symbol) { fail NumberClash.name_has(symbol.number) }
   @add(name, number)
 }
@@ -409,11 +415,8 @@ pub fn Interner.store_size(self) -> Size {
   @store_size
 }
 
-// The next number, as a symbol's. It fails if none is left.
-fn Interner.lowest_available(self) -> u32 { u32.of(@numbering.next) else fail Full.out_of_numbers }
-
-// Stores a name that isn't there yet. It hashes the name again, which keeps `find` lean for the
-// great majority of tokens, which never get here.
+// Stores a name that isn't held, or fails for `max_names` and then for `max_store_size`. It hashes
+// the name again, which keeps `find` lean for the great majority of tokens, which never get here.
 fn Interner.add(edit self, name: [u8], number: u32) -> Symbol {
   require number >= @numbering.next
   proved require not @names.has(name)
@@ -509,9 +512,12 @@ pub spec fn Interner.starts_with(self, other: Interner) -> Bool {
     and every index in 0..other.size() { @number_at(index) == other.number_at(index) }
 }
 
+// Whether the last number has been given or skipped.
+pub spec fn Interner.is_out_of_numbers(self) -> Bool { @next_number() > 4_294_967_295 }
+
 // Whether a new name would leave the interner within its limits.
 pub spec fn Interner.has_room_for(self, name: [u8]) -> Bool {
-  @next_number() <= 4_294_967_295
+  not @is_out_of_numbers()
     and @size() + 1 <= @max_names
     and @store_size() + counted_size(name) <= @max_store_size
 }

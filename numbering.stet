@@ -20,6 +20,9 @@ pub fn Numbering.new() -> Numbering { Numbering { before_gap: 0, after_gap: [], 
 // How many numbers are held.
 pub fn Numbering.size(self) -> Size { @before_gap + @after_gap.size }
 
+// The next number as a symbol's, or none once they've all been used.
+pub fn Numbering.lowest_available(self) -> u32? { u32.of(@next) }
+
 pub inline fn Numbering.number_at(self, index: Size) -> u32 {
   proved require index < @size()
 
