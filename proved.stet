@@ -1,5 +1,16 @@
 // The rules that span several calls. Each is a function that makes those calls, as a user would,
 // and is proved for every interner and all names. The package's users can't import this file.
+//
+// By their numbers in NOTES.md, these functions carry the rules:
+//
+//     1  equal symbols     held_symbols_are_equal_as_names_are
+//     2  a held name       is_kept, read_held
+//     3  a forgotten one   stays_forgotten
+//     5  rolling back      read_and_forget
+//     6  loading           load_held_names, load, stays_unused_after_loading
+//
+// What one call does is claimed in interner.stet. That includes rule 4, on refusals, and that the
+// symbol that `intern` or `intern_as` returns is held and has the name that it was given.
 
 import ./interner { Full, Interner, Mark, NextNumber, NumberClash, Symbol, counted_size }
 
@@ -10,52 +21,26 @@ pub data Token { name: List<u8>, number: u32? }
 // old, new or another interner's.
 pub type Step = intern(Token) | roll_back(Mark) | skip_to(NextNumber)
 
-// Two symbols are equal exactly when their names are, whatever is interned or refused in between.
-pub fn get_equal_symbols(
-  edit names: Interner,
-  first: Token,
-  between: [Token],
-  second: Token,
-) -> Bool fails Full | NumberClash {
-  claim if succeeds { result == (first.name == second.name) }
-
-  symbol = intern(edit names, first)
-  intern_those_that_fit(edit names, between)
-  prove names.holds(symbol) and names.name(symbol) == first.name
-  other = intern(edit names, second)
-  prove names.holds(symbol) and names.name(symbol) == first.name
-  other == symbol
-}
-
-// A symbol gives back its name, whatever is interned or refused after it.
-pub fn read_back_later(edit names: Interner, name: [u8], later: [Token]) -> List<u8> fails Full {
-  claim if (old names).has_room_for(name) { succeeds }
-  claim if succeeds { result == name }
-
-  symbol = names.intern(name)
-  intern_those_that_fit(edit names, later)
-  copy names.name(symbol)
-}
-
-// A name that was accepted is always found and never refused, even once the interner is full.
-pub fn is_still_known(edit names: Interner, name: [u8], later: [Token]) -> Bool fails Full {
-  claim if (old names).has_room_for(name) { succeeds }
-  claim if succeeds { result }
-
-  symbol = names.intern(name)
-  intern_those_that_fit(edit names, later)
-  if names.find(name) != symbol { return false }
-  again = names.intern(name) catch _ { return false }
-  again == symbol
-}
-
-// Two held symbols are equal exactly when their names are, whatever has been rolled back.
+// Rule 1. Two held symbols are equal exactly when their names are, whatever came before.
 pub proof fn held_symbols_are_equal_as_names_are(names: Interner, first: Symbol, second: Symbol) {
   require names.holds(first), names.holds(second)
   claim (first == second) == (names.name(first) == names.name(second))
 }
 
-// Reading a held symbol's name never panics.
+// Rule 2. Only a rollback to a mark from before a name can forget it. Until then it keeps its
+// symbol, is found, reads back the same and is never refused, even once the interner is full.
+pub fn is_kept(edit names: Interner, symbol: Symbol, later: [Step]) -> Bool {
+  require names.holds(symbol)
+  claim if spares(later, symbol.number) { result }
+
+  name = copy names.name(symbol)
+  take_steps(edit names, later)
+  if not stands_for(names, symbol, name) { return false }
+  again = names.intern(name) catch _ { return false }
+  again == symbol and stands_for(names, symbol, name)
+}
+
+// Rule 2. Reading a held symbol's name never panics.
 pub fn read_held(names: Interner, symbol: Symbol) -> [u8] {
   require names.holds(symbol)
   claim never panics
@@ -63,21 +48,8 @@ pub fn read_held(names: Interner, symbol: Symbol) -> [u8] {
   names.name(symbol)
 }
 
-// Only a rollback to a mark from before a name can forget it. Until then it keeps its symbol, is
-// found and reads back the same.
-pub fn is_kept(edit names: Interner, symbol: Symbol, later: [Step]) -> Bool {
-  require names.holds(symbol)
-  claim if spares(later, symbol.number) { result }
-
-  name = copy names.name(symbol)
-  take_steps(edit names, later)
-  if not names.holds(symbol) { return false }
-  again = names.intern(name) catch _ { return false }
-  again == symbol and names.find(name) == symbol and names.name(symbol) == name
-}
-
-// Rolling back forgets a name that was stored after the mark. Its symbol never stands for a name
-// again, and no name is ever given it again.
+// Rule 3. Rolling back forgets a name that was stored after the mark. Its symbol never stands for a
+// name again, and no name is ever given it again.
 pub fn stays_forgotten(
   edit names: Interner,
   token: Token,
@@ -99,18 +71,20 @@ pub fn stays_forgotten(
   next != symbol
 }
 
-// Rolling back a score leaves just the names, the symbols and the room that there were before it.
-pub fn read_and_forget(edit names: Interner, score: [Token]) {
+// Rule 5. Rolling back a score leaves just the names, the symbols and the room that there were
+// before it, unless the score itself rolls back further than that.
+pub fn read_and_forget(edit names: Interner, score: [Step]) {
+  proved require spares(score, names.next_number() - 1)
   claim names.names() == (old names).names() and names.starts_with(old names)
   claim names.size() == (old names).size() and names.store_size() == (old names).store_size()
 
   mark = names.mark()
-  intern_those_that_fit(edit names, score)
+  take_steps(edit names, score)
   names.roll_back(mark)
 }
 
-// Loading the held names with their numbers is never refused, whatever the seeds and the gaps. The
-// new interner has just those numbers, and each reads back the name that it had.
+// Rule 6. Loading the held names with their numbers is never refused, whatever the seeds and the
+// gaps. The new interner has just those numbers, and each reads back the name that it had.
 pub fn load_held_names(saved: Interner, seed: u64) -> Interner fails Full | NumberClash {
   claim succeeds
   claim if succeeds { result.size() == saved.size() and result.starts_with(saved) }
@@ -138,7 +112,8 @@ pub fn load_held_names(saved: Interner, seed: u64) -> Interner fails Full | Numb
   loaded
 }
 
-// Going on from the saved next number then changes no name, and leaves the same numbers to give.
+// Rule 6. Going on from the saved next number then changes no name, and leaves the same numbers to
+// give.
 pub fn load(saved: Interner, seed: u64) -> Interner fails Full | NumberClash {
   claim succeeds
   claim if succeeds { result.next_number() == saved.next_number() }
@@ -155,7 +130,8 @@ pub fn load(saved: Interner, seed: u64) -> Interner fails Full | NumberClash {
   loaded
 }
 
-// A number that was forgotten or skipped before the saving never stands for a name after loading.
+// Rule 6. A number that was forgotten or skipped before the saving never stands for a name after
+// loading.
 pub fn stays_unused_after_loading(saved: Interner, seed: u64, number: u32, later: [Step]) -> Bool
     fails Full | NumberClash {
   claim succeeds
@@ -166,10 +142,16 @@ pub fn stays_unused_after_loading(saved: Interner, seed: u64, number: u32, later
   loaded.symbol_at(number) is none
 }
 
+// The rest are helpers, and carry no rule of their own.
+
 // A name and those before it take no more room than all of them do.
 proof fn counted_in_order(names: [List<u8>], at: Int) {
   require 0 <= at < names.size
   claim names[..at].sum(counted_size) + counted_size(names[at]) <= names.sum(counted_size)
+}
+
+fn stands_for(names: Interner, symbol: Symbol, name: [u8]) -> Bool {
+  names.holds(symbol) and names.find(name) == symbol and names.name(symbol) == name
 }
 
 fn intern(edit names: Interner, token: Token) -> Symbol fails Full | NumberClash {
@@ -229,17 +211,4 @@ spec fn has_same(before: Interner, after: Interner, index: Size) -> Bool {
     and index < after.size()
     and after.number_at(index) == before.number_at(index)
     and after.names()[index] == before.names()[index]
-}
-
-fn intern_those_that_fit(edit names: Interner, tokens: [Token]) {
-  claim names.starts_with(old names) and names.next_number() >= (old names).next_number()
-  claim every index in (old names).size()..names.size() {
-    names.number_at(index) >= (old names).next_number()
-  }
-
-  for token in tokens {
-    invariant names.starts_with(old names) and names.next_number() >= (old names).next_number()
-
-    _ = intern(edit names, token) catch _ { continue }
-  }
 }
