@@ -1,22 +1,24 @@
 // Hashes names 16 bytes at a time, by multiplying two words and folding the product in half. It
 // isn't cryptographic.
 //
-// Each word is first combined with a key. One that equals its key makes the product 0, and so loses
-// the other word. So a key never looks like text or padding, whatever the seed. The state could
-// look like anything, so it's kept out of that product.
+// Each word is first combined with a key that comes from the seed. A word that equals its key
+// *cancels* it: the product is 0, and names that differ only in the other word collide. So a key
+// never looks like text or padding, whatever the seed, as proofs/hasher.stet shows.
 
 part proofs/hasher
 
 import splitmix
 import ./cell { ShortCell, is_medium, is_short, middle_word_at }
 
-pub data Hasher { low_key: u64, high_key: u64, multiplier: u64 }
+// `multiplier` is a field only so that tests can set it to 0, which gives every name the same hash.
+// No seed can do that.
+pub data Hasher { low_key: u64, high_key: u64, multiplier: u64 = splitmix.increment }
 
 pub fn Hasher.new(seed: u64) -> Hasher {
   var state = seed
   low_key = key_from(splitmix.next(edit state))
   high_key = key_from(splitmix.next(edit state))
-  Hasher { low_key, high_key, multiplier: splitmix.increment }
+  Hasher { low_key, high_key }
 }
 
 const top_bits: u64 = 0xc0c0_c0c0_c0c0_c0c0
@@ -60,7 +62,9 @@ inline fn Hasher.mix_block(self, state: u64, name: [u8], at: Size) -> u64 {
   @mix(state, name.load_le64(at), name.load_le64(at + 8))
 }
 
-// The multiplier is odd, so no later word can erase the state.
+// Adds two words to `state`, which is the hash of the words before them. The state can have any
+// value, so if it were part of a factor, it could cancel even plain text. That's why it joins after
+// the product. The multiplier is odd, so no later word can erase it.
 inline fn Hasher.mix(self, state: u64, low: u64, high: u64) -> u64 {
   (state ^ fold(low ^ @low_key, high ^ @high_key)) *% @multiplier
 }

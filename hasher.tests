@@ -1,5 +1,6 @@
 import random
-import ./bench/colliding { NameSize, colliding_name }
+import ./bench/colliding { Key, NameSize, colliding_name }
+import ./test/support/helpers { padding_seeds }
 
 test "every byte of a name affects its hash" {
   hasher = Hasher.new(0)
@@ -25,7 +26,24 @@ test "the seed affects the hash" {
   expect Hasher.new(0).hash(name) != Hasher.new(1).hash(name)
 }
 
-test "numbered names spread over a table as random ones would" {
+// How many different positions these names would start at, in a table that's half full.
+fn home_count(hasher: Hasher, names: [List<u8>]) -> Size {
+  Set.of(names.map(name => hasher.hash(name) % u32(2 * names.size))).size
+}
+
+// For 4,096 names, random hashes would give 3,223, with a standard deviation of 21.
+fn expect_random_spread(hasher: Hasher, name_for: fn(Int) -> Text) {
+  names = List.filled_by(4096, counter => name_for(counter).into_bytes())
+  expect 3223 - 100 < home_count(hasher, names) < 3223 + 100
+}
+
+// For 1,024 names, random hashes would give 806, with a standard deviation of 11. The bound is wide
+// enough for a test that tries any number of seeds.
+fn expect_no_crowding(hasher: Hasher, names: [List<u8>]) {
+  expect names.size == 1024 and home_count(hasher, names) > 700
+}
+
+test "names with a counter spread over a table as random ones would" {
   hasher = Hasher.new(each(0, 1, u64.max_value()))
   (prefix, suffix) = each(
     ("", ""),
@@ -35,18 +53,21 @@ test "numbered names spread over a table as random ones would" {
     ("first-violin-no-", ".divisi.upper.muted"),
     ("parts/winds/second-movement/andante-con-moto/", ""),
   )
-  var homes = Set<u32>()
-  for number in 0..4096 { homes.add(hasher.hash("{prefix}{number}{suffix}") % 8192) }
+  expect_random_spread(hasher, counter => "{prefix}{counter}{suffix}")
+}
 
-  // Random hashes would hit 3,223 different places, with a standard deviation of 21.
-  expect 3223 - 100 < homes.size < 3223 + 100
+test "padded names spread over a table, even with a seed that draws their padding for a key" {
+  hasher = Hasher.new(each(padding_seeds))
+  size = each(24, 32, 40, 41, 64, 100)
+  padding: Ascii = each('\0', ' ')
+  expect_random_spread(hasher, counter => "voice{counter}".pad_end(size, padding))
 }
 
 // A large table takes its positions from the middle bits too, and its tags from the high ones.
-test "every bit of the hash is set for about half of a run of numbered names" {
+test "every bit of the hash is set for about half of a run of counters" {
   hasher = Hasher.new(each(0, 1))
   size = each(4, 15, 16, 40, 41, 100)
-  hashes = List.filled_by(4096, number => hasher.hash(number.zero_pad(size)))
+  hashes = List.filled_by(4096, counter => hasher.hash(counter.zero_pad(size)))
 
   // For random hashes, the standard deviation would be 32.
   for bit in 0..32 {
@@ -58,48 +79,12 @@ test "every bit of the hash is set for about half of a run of numbered names" {
 test "the order of a name's parts affects its hash" {
   hasher = Hasher.new(0)
   part_size = each(4, 8, 16)
-  var parts = List.filled_by(each(2..=6), number => number.zero_pad(part_size))
+  var parts = List.filled_by(each(2..=6), counter => counter.zero_pad(part_size))
   original = hasher.hash(parts.join(""))
 
   later = each(1..parts.size)
   parts.swap(each(0..later), later)
   expect hasher.hash(parts.join("")) != original
-}
-
-// A word that equals its key makes a product 0, whatever the other word is.
-test "names that were made to collide for one seed don't for another" {
-  known = Hasher.new(0)
-  (size, key_at, key, lost_at) = each(
-    (15, 7, known.high_key, 0),
-    (32, 16, known.low_key, 24),
-    (32, 24, known.high_key, 20),
-    (64, 48, known.low_key, 56),
-  )
-  names = List.filled_by(100, number => {
-    var name = List.filled(size, u8('a'))
-    name[lost_at] = u8(number)
-    name.store_le64(key_at, key)
-    name
-  })
-
-  other = Hasher.new(1)
-  expect Set.of(names.map(name => known.hash(name))).size == 1
-  expect Set.of(names.map(name => other.hash(name))).size == names.size
-}
-
-fn padded_names(size: Size, padding: Ascii) -> List<Text> {
-  List.filled_by(4096, number => "voice{number}".pad_end(size, padding))
-}
-
-// Random hashes would give 4,096 names 3,223 of 8,192 places, with a standard deviation of 21.
-fn home_count(hasher: Hasher, names: [Text]) -> Size {
-  Set.of(names.map(name => hasher.hash(name) % 8192)).size
-}
-
-test "padded names spread over a table with seeds that look like any other" {
-  seed: u64 = each(0x61c8_8646_80b5_83eb, 0xc391_0c8d_016b_07d6, 0x4059_09f1_d392_32f5)
-  names = padded_names(each(24, 32, 40, 41, 64, 100), each('\0', ' '))
-  expect 3223 - 100 < home_count(Hasher.new(seed), names) < 3223 + 100
 }
 
 // Undoes `splitmix.mix`.
@@ -108,8 +93,6 @@ fn unmix(mixed: u64) -> u64 {
   b = (a ^ (a >> 27) ^ (a >> 54)) *% 0x96de_1b17_3f11_9089
   b ^ (b >> 30) ^ (b >> 60)
 }
-
-type Key = low | high
 
 // A random seed would never be a bad one, so this works back from the bits that a key is drawn as.
 fn seed_that_draws(key: Key, bits: u64) -> u64 {
@@ -122,6 +105,12 @@ test "a seed can be found for any draw" (bits: u64) {
   expect splitmix.next(edit low) == bits and splitmix.next(edit high) == bits
 }
 
+test "the padding seeds draw zeros or spaces for a key" {
+  spaces: u64 = 0x2020_2020_2020_2020
+  expect padding_seeds
+    == [seed_that_draws(:low, 0), seed_that_draws(:high, 0), seed_that_draws(:low, spaces)]
+}
+
 // Fields of one size, each with the same text around its counter.
 fn ordinary_names(edit rng: random.Rng) -> List<List<u8>> {
   text = any_of(["", "voice", "second-violin-desk-", "флейта-", "第一小提琴", "𝄞𝄐é"], edit rng)
@@ -129,15 +118,15 @@ fn ordinary_names(edit rng: random.Rng) -> List<List<u8>> {
   padding: u8 = any_of([0, ' ', '0', '-', 0xff], edit rng)
   (left, right) = (rng.below(3) * rng.below(20), rng.below(3) * rng.below(20))
   spelling = rng.below(4)
-  List.filled_by(1024, number => {
-    counter = match spelling {
-      0 => number.zero_pad(4).into_bytes()
-      1 => number.hex(16).into_bytes()
-      2 => copy u64(number).le_bytes()[..]
-      else => copy u32(number).be_bytes()[..]
+  List.filled_by(1024, counter => {
+    spelled = match spelling {
+      0 => counter.zero_pad(4).into_bytes()
+      1 => counter.hex(16).into_bytes()
+      2 => copy u64(counter).le_bytes()[..]
+      else => copy u32(counter).be_bytes()[..]
     }
 
-    concat([List.filled(left, padding), before, counter, after, List.filled(right, padding)])
+    concat([List.filled(left, padding), before, spelled, after, List.filled(right, padding)])
   })
 }
 
@@ -167,22 +156,22 @@ test "no seed crowds text, counters or padded fields, even one that's aimed at t
   names = ordinary_names(edit rng)
   bits = any_of(words_of(names[0]), edit rng) ^ poor_factor(edit rng)
   hasher = Hasher.new(seed_that_draws(any_of(Key.all, edit rng), bits))
-
-  // Random hashes would hit 806 different places, with a standard deviation of 11.
-  expect Set.of(names.map(name => hasher.hash(name) % 2048)).size > 700
+  expect_no_crowding(hasher, names)
 }
 
 // This seed's key leaves "voice" as a factor with only nine bits set.
 test "a counter spreads over a table even if it's multiplied by very few bits" {
   hasher = Hasher.new(716_853_896_071_605_028)
-  names = List.filled_by(1024, number => concat(["voice", u64(number).le_bytes()]))
-  expect Set.of(names.map(name => hasher.hash(name) % 2048)).size > 700
+  names = List.filled_by(1024, counter => concat(["voice", u64(counter).le_bytes()]))
+  expect_no_crowding(hasher, names)
 }
 
-// Otherwise a change to the hash would leave bench/hostile.stet timing harmless names.
-test "the names that the README's worst times are for all have one hash" {
+// This also keeps a change to the hash from leaving bench/hostile.stet timing harmless names.
+test "names that were made to collide for one seed all do, and none does for another" {
   size: NameSize = each(15, 32, 40, 64, 208)
-  names = List.filled_by(300, number => colliding_name(size, u32(1000 * number)))
-  expect Set.of(names).size == names.size
+  key = each(Key.all)
+  spacing = each(1, 1000)
+  names = List.filled_by(300, at => colliding_name(size, u32(spacing * at), key))
   expect Set.of(names.map(name => Hasher.new(0).hash(name))).size == 1
+  expect Set.of(names.map(name => Hasher.new(1).hash(name))).size == names.size
 }

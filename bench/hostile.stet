@@ -6,7 +6,7 @@ import ./colliding { NameSize, colliding_name }
 
 fn main() {
   size = NameSize.of(Env.args().first()?.to_int() else 0) else panic("give the names' size")
-  all = List.filled_by(300_000, number => colliding_name(size, u32(number)))
+  all = List.filled_by(300_000, counter => colliding_name(size, u32(counter)))
   for seed in [7, 0] {
     var names = Interner(seed: u64(seed))
     start = Clock.monotonic()

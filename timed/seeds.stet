@@ -1,12 +1,10 @@
-// Times ordinary names with awkward seeds, against seed 0. test/timed.sh runs it.
+// Times ordinary names with seeds that are aimed at their padding, against seed 0. test/timed.sh
+// runs it.
 
 import interner { Interner }
-import ../test/support/helpers { check }
+import ../test/support/helpers { check, padding_seeds }
 
 const name_count = 300_000
-
-// The random bits that these give for a key are all zeros, or all spaces.
-const seeds: [u64; 3] = [0x61c8_8646_80b5_83eb, 0xc391_0c8d_016b_07d6, 0x4059_09f1_d392_32f5]
 
 const paddings: [Ascii; 2] = ['\0', ' ']
 
@@ -26,7 +24,7 @@ fn compare(label: Str, all: [Text], token_count: Size) {
   usual = time(all, token_count, seed: 0, limit: 20s)
 
   // The limit leaves room for a busy machine.
-  times = seeds.map(seed => time(all, token_count, seed, limit: usual * 3 + 1s).ms())
+  times = padding_seeds.map(seed => time(all, token_count, seed, limit: usual * 3 + 1s).ms())
   Console.print("{label}: {usual.ms()} ms with seed 0, and {times} with the others")
 }
 

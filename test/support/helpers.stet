@@ -7,6 +7,13 @@ pub const last_number = 4_294_967_295
 // This has 41 bytes, so it's just long enough to go in the store.
 pub const long_path = "parts/winds/second-movement/andante.score"
 
+// Each of these draws eight bytes of padding as the random bits for one of the hash's keys: zeros
+// for the low key, zeros for the high key, and spaces for the low key. If a key were just those
+// bits, a padded name would cancel it.
+pub const padding_seeds: [u64; 3] = [
+  0x61c8_8646_80b5_83eb, 0xc391_0c8d_016b_07d6, 0x4059_09f1_d392_32f5,
+]
+
 // A program's form of `expect`.
 pub fn check(holds: Bool, rule: Str) {
   if not holds { panic("broken: {rule}") }
