@@ -11,7 +11,7 @@ test "a short name is split between the words as its size says" {
   expect ShortCell.of("\\staccato").bytes()[1..] == concat([[u8(0); 6], "\\staccato"])
 }
 
-test "a short name doesn't need the store" {
+test "a short command is read back from its cell" {
   name = each("", "c", "\\p", "alto", "\\tuplet", "\\fermata", "\\breathe.gently")
   expect short_name(ShortCell.of(name).bytes(), name.size) == name.bytes
 }
@@ -32,9 +32,11 @@ test "every byte of a medium name is compared" {
 }
 
 test "a long name is read from the store" {
-  store = "\\begin-crescendo\\begin-diminuendo"
-  expect long_name(long_cell(0, 16), store) == "\\begin-crescendo".bytes
-  expect long_name(long_cell(16, 33), store) == "\\begin-diminuendo".bytes
+  winds = "parts/winds/second-movement/andante.score"
+  strings = "parts/strings/second-movement/andante.score"
+  store = winds + strings
+  expect long_name(long_cell(0, 41), store) == winds.bytes
+  expect long_name(long_cell(41, 84), store) == strings.bytes
 }
 
 test "a long name's start and end can go beyond 32 bits" {

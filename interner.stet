@@ -86,13 +86,13 @@ pub type Interner {
   names: ProofOnly<List<List<u8>>>,
 }
   claim @positions.size <= @max_names and @store.size <= @store_size <= @max_store_size
-  // Every entry belongs to a symbol.
+  // Every entry belongs to a held symbol.
   claim @numbering.size() == @positions.size
   claim @shorts.size + @mediums.size + @longs.size == @positions.size
   claim @shorts.is_listed_in(@positions)
   claim @mediums.is_listed_in(@positions)
   claim @longs.is_listed_in(@positions)
-  // Each symbol has an entry in the table for its size, and in no other.
+  // Each held symbol has an entry in the table for its size, and in no other.
   claim @sizes.size == @positions.size
   claim every index, size in @sizes {
     @shorts.has(index, @positions) == belongs_in_shorts(size)
@@ -126,7 +126,7 @@ pub type Interner {
   claim @store == @names.flat_map(stored_bytes)
   claim @store_size == @names.sum(counted_size)
 
-// `max_names` limits the number of distinct names, and `max_store_size` the total bytes of those
+// `max_names` limits how many names are held at once, and `max_store_size` the total bytes of those
 // that are longer than 15 bytes. Neither is allocated in advance.
 //
 // Careful: the defaults are more than most machines can hold, and a program stops if it runs out of
@@ -159,8 +159,8 @@ pub fn Interner.new(
   }
 }
 
-// Returns the symbol for a name, and stores the name if it's new. A name can be text or any bytes.
-// If a new name doesn't fit, it fails and changes nothing.
+// Returns the symbol for a name, and stores the name if it's new, which means that it isn't held. A
+// name can be text or any bytes. If a new name doesn't fit, it fails and changes nothing.
 pub inline fn Interner.intern(edit self, name: [u8]) -> Symbol fails Full {
   claim never panics
   claim terminates
@@ -261,8 +261,9 @@ pub inline fn Interner.find(self, name: [u8]) -> Symbol? {
   Symbol { number: @numbering.number_at(index) }
 }
 
-// Finds nearly every token that's been seen before. It's all that's inlined into a caller's loop,
-// since the fewer instructions a token takes, the more tokens can wait for memory at the same time.
+// Finds nearly every short or medium name that's held. It's inlined into a caller's loop, and the
+// full search isn't, since the fewer instructions a token takes, the more tokens can wait for
+// memory at the same time.
 inline fn Interner.guess_index(self, name: [u8]) -> u32? {
   claim if result is some(index) { index < @size() and @names[index] == name }
 
@@ -299,7 +300,7 @@ fn Interner.search_for_index(self, name: [u8]) -> u32? {
 }
 
 // Borrows the name that a symbol stands for. To get it as text, call `utf8()` on the result.
-// It panics if the symbol has been forgotten.
+// It panics if the symbol isn't held.
 pub fn Interner.name(self, symbol: Symbol) -> [u8] {
   claim never allocates
   claim never panics except [symbol_is_not_held]
@@ -327,7 +328,8 @@ pub inline fn Interner.holds(self, symbol: Symbol) -> Bool {
   @numbering.index_of(symbol.number) is not none
 }
 
-// Returns the symbol with this number, or none if there isn't one yet, or it's been forgotten.
+// Returns the held symbol with this number, or none if the number was forgotten or skipped, or
+// hasn't been given yet.
 pub fn Interner.symbol_at(self, number: Int) -> Symbol? {
   claim never panics
   claim (result is not none) == @has_number(number)
@@ -515,7 +517,7 @@ pub spec fn Interner.starts_with(self, other: Interner) -> Bool {
 // Whether the last number has been given or skipped.
 pub spec fn Interner.is_out_of_numbers(self) -> Bool { @next_number() > 4_294_967_295 }
 
-// Whether a new name would leave the interner within its limits.
+// Whether a number is left for a new name, and it would leave the interner within its limits.
 pub spec fn Interner.has_room_for(self, name: [u8]) -> Bool {
   not @is_out_of_numbers()
     and @size() + 1 <= @max_names

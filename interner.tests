@@ -59,7 +59,7 @@ test "a long name isn't mistaken for one that it starts with, when all hashes co
   }
 }
 
-test "a short name isn't mistaken for the place of a long one" {
+test "a name isn't mistaken for the cell of a long one" {
   var names = Interner()
   names.make_all_hashes_collide()
   long = names.intern(long_path)

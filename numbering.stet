@@ -3,7 +3,7 @@
 // are stored. Gaps take no memory, however many numbers they skip.
 
 // How many numbers there are to give out.
-pub const number_count = 1 << 32
+const number_count = 1 << 32
 
 // The lowest number that can still be given, or `number_count` once they've all been used.
 pub type NextNumber = Int where 0 <= it <= number_count
@@ -37,7 +37,7 @@ fn Numbering.number_after_gap(self, index: Size) -> u32 {
   @after_gap[index - @before_gap]
 }
 
-// Returns none if the number was dropped or skipped, or hasn't been given yet.
+// Returns none if the number was forgotten or skipped, or hasn't been given yet.
 pub inline fn Numbering.index_of(self, number: u32) -> Size? {
   claim if result is some(index) { index < @size() and @number_at(index) == number }
   claim every index in 0..@size() {
@@ -84,7 +84,7 @@ pub fn Numbering.skip_to(edit self, number: NextNumber) {
   if number > @next { @next = number }
 }
 
-// Drops the highest number that's held, for good.
+// Forgets the highest number that's held, for good.
 pub fn Numbering.remove_last(edit self) {
   require @size() > 0
   claim @size() == (old self).size() - 1 and @next == old @next

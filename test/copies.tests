@@ -39,7 +39,7 @@ test "a copy goes on from a number alone" {
   expect names.symbol_at(50) is none and other.symbol_at(1) is none
 }
 
-test "asking for the name of a number that isn't in use panics" {
+test "asking for the name of another interner's symbol panics if its number isn't held" {
   var other = Interner()
   foreign = other.intern("alto")
   sim.allow_panics(1)

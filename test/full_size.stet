@@ -22,8 +22,8 @@ fn check_score() {
   check(elapsed < 20s, "it takes seconds")
 
   check(names.size() == score.names.size, "each name is stored once")
-  long_size = score.names.filter(name => name.size > 15).sum(name => name.size)
-  check(names.store_size() == long_size, "the store's size counts just the names of over 15 bytes")
+  counted_size = score.names.filter(name => name.size > 15).sum(name => name.size)
+  check(names.store_size() == counted_size, "store_size counts just the names of over 15 bytes")
 
   expected = score.names.map(name => names.find(name))
   for at, pick in score.picks {

@@ -7,7 +7,7 @@ test "the limits are as high as they can be, unless they're given" {
   expect Interner().max_names == 1 << 31 and Interner().max_store_size == Size.max_items()
 }
 
-test "names of over 15 bytes count toward the store's size, once each" {
+test "names of over 15 bytes count toward store_size, once each, wherever they're kept" {
   var names = Interner()
   for name in ["\\begin-crescendo", "\\breathe.gently", long_path, "\\begin-crescendo"] {
     _ = names.intern(name)
@@ -26,7 +26,7 @@ test "at its limit on names, it refuses new ones and still knows the old ones" {
   expect names.name(alto).utf8() == "alto" and names.name(crescendo).utf8() == "\\begin-crescendo"
 }
 
-test "the store can be filled to its last byte, and short names fit even then" {
+test "max_store_size can be reached to the byte, and short names fit even then" {
   var names = Interner(max_store_size: 32)
   crescendo = names.intern("\\begin-crescendo")
   expect names.intern("\\begin-diminuendo") fails :store_full(32)

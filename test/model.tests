@@ -201,7 +201,7 @@ test "it agrees with a list on any marks and rollbacks" (steps: List<Step>, seed
   expect_agreement_on_steps(ordinary + ordinary, u16.max_value(), u16.max_value(), seed)
 }
 
-test "it agrees with a list on any chosen numbers" (steps: List<Step>, seed: u64) {
+test "it agrees with a list on any chosen or skipped numbers" (steps: List<Step>, seed: u64) {
   expect_agreement_on_steps(steps + steps, u16.max_value(), u16.max_value(), seed)
 }
 

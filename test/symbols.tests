@@ -35,7 +35,7 @@ test "the symbols that are held can be listed" {
   expect not names.holds(other.intern_as("bass", 2))
 }
 
-test "symbols are ordered by when their names were first seen" {
+test "symbols sort by their numbers, and not by their names" {
   var names = Interner()
   tenor = names.intern("tenor")
   alto = names.intern("alto")
