@@ -27,8 +27,6 @@ A name is *held* from when it's stored until a rollback forgets it, and so is it
 - Names are compared with no folding of case or Unicode forms. The empty name is a name like any
   other.
 - Symbols sort by their numbers, and not by their names.
-- Choosing the number that a held name already has succeeds even when there's no room, or no number
-  is left.
 - Taking a mark is one step, and rolling back takes time in proportion to the names that it forgets.
   To hand their memory back to the system, drop the interner.
 - Another interner's symbol is taken for the symbol that has the same number here. Rolling back to
