@@ -26,10 +26,10 @@ pub fn reads_back(names: Interner, number: Int, name: [u8]) -> Bool {
   names.symbol_at(number) is some(symbol) and names.name(symbol) == name
 }
 
-// The words with which `intern_as` refuses a name.
-pub fn refusal(edit names: Interner, name: Str, number: u32) -> Text {
+// The words with which `intern_as` refuses a name, or none if it accepts it.
+pub fn refusal(edit names: Interner, name: Str, number: u32) -> Text? {
   _ = names.intern_as(name, number) catch reason { return "{reason}" }
-  panic("{name} was given {number}")
+  none
 }
 
 // A new interner with the same limits and held names, but without the saved next number.
